@@ -1,0 +1,34 @@
+// What a plan gives to one flight.
+import ./airport { Bags, Category, Flight }
+import ./clock { Minute }
+
+// Each merge lets the categories that it joins share chutes. They're listed from the mildest.
+pub table Merge          | joins: List<Category> {
+  separate               | []
+  priority_with_local    | [:priority, :local]
+  transfer_with_local    | [:transfer, :local]
+  priority_with_transfer | [:priority, :transfer]
+  all_together           | [:priority, :transfer, :local]
+}
+
+// The bags of one flight that are sent to one chute.
+pub data Load { local: Bags = 0, transfer: Bags = 0, priority: Bags = 0 }
+
+pub fn Load.of(self, category: Category) -> edit Bags {
+  match category {
+    :local => @local
+    :transfer => @transfer
+    :priority => @priority
+  }
+}
+
+pub fn Load.total(self) -> Int { @local + @transfer + @priority }
+
+// `loads` are for a run of chutes that starts at `first_chute`, a position in the airport's list.
+// They're open from `opens` up to, but not including, the minute when the flight closes.
+pub data Assignment { opens: Minute, merge: Merge, first_chute: Size, loads: List<Load> }
+
+pub fn Assignment.end_chute(self) -> Int { @first_chute + @loads.size }
+
+// A flight with no assignment is uncovered.
+pub data Departure { flight: Flight, assignment: Assignment? }

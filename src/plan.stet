@@ -1,0 +1,48 @@
+// A plan that keeps the rules. There's no way to make one that doesn't.
+import ./airport { Airport, Bags, Chute }
+import ./audit
+import ./departure { Assignment, Departure }
+import ./rules
+
+pub type Plan {
+  pub readonly chutes: List<Chute>,
+  pub readonly early_store: Bags,
+  pub readonly departures: List<Departure>,
+}
+  // A covered flight opens in time, with all its bags on neighboring chutes, mixed only as
+  // permitted.
+  claim every departure in @departures { rules.is_sound(@chutes, departure) }
+
+// Flights and chutes are given by their positions in the airport's lists.
+pub type Violation = flawed(flight: Size, flaw: audit.Flaw)
+
+// Takes an assignment for each flight, from the planner or from a person, and none for a flight
+// that's uncovered.
+pub fn Plan.checked(airport: Airport, assignments: [Assignment?]) -> Plan fails Violation {
+  require assignments.size == airport.flights.size
+
+  // The plan is for this airport, and has each of its flights with the assignment that was given.
+  claim if succeeds {
+    result.chutes == airport.chutes
+      and result.early_store == airport.early_store
+      and result.departures.map(departure => departure.flight) == airport.flights
+      and result.departures.map(departure => departure.assignment) == assignments
+  }
+
+  departures = List.filled_by(assignments.size, at => Departure {
+    flight: airport.flights[at],
+    assignment: assignments[at],
+  })
+
+  check_rules(airport, departures)
+  Plan { chutes: airport.chutes, early_store: airport.early_store, departures }
+}
+
+fn check_rules(airport: Airport, departures: [Departure]) fails Violation {
+  // A plan is refused if it breaks a rule, and for no other reason.
+  claim succeeds == every departure in departures { rules.is_sound(airport.chutes, departure) }
+
+  for at, departure in departures {
+    if audit.find_flaw(airport.chutes, departure) is some(flaw) { fail :flawed(at, flaw) }
+  }
+}

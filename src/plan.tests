@@ -1,0 +1,53 @@
+import ./airport { Flight }
+import ./departure { Load, Merge }
+import ./samples { airport_of, chute, flight, time }
+
+fn given(opens: Str, first_chute: Size, loads: [Load], merge: Merge = :separate) -> Assignment? {
+  Assignment { opens: time(opens), merge, first_chute, loads }
+}
+
+fn violation(airport: Airport, assignments: [Assignment?]) -> Violation? {
+  _ = Plan.checked(airport, assignments) catch e { return e }
+  none
+}
+
+// There's one flight, and the third chute is in another row.
+fn flaw(departing: Flight, assignment: Assignment?) -> audit.Flaw? {
+  airport = airport_of([chute(), chute(), chute(row: "B")], [departing], 1000)
+  match try violation(airport, [assignment]) {
+    :flawed(_, found) => found
+  }
+}
+
+test "a flight opens between its usual time and its latest" {
+  departing = flight("BA", "05:00-07:00")
+  loads = [Load { local: 10 }]
+  expect flaw(departing, given(each("05:00", "06:00"), 0, loads)) is none
+  expect flaw(departing, given(each("04:59", "06:01"), 0, loads)) == :wrong_opening
+}
+
+test "a flight's chutes exist, and are in one row" {
+  departing = flight("BA", "05:00-07:00")
+  loads = [Load { local: 5 }, Load { local: 5 }]
+  expect flaw(departing, given("05:00", 0, loads)) is none
+  expect flaw(departing, given("05:00", each(1, 2, 9), loads)) == :not_neighbors
+  expect flaw(flight("BA", "05:00-07:00", 0), given("05:00", 0, [])) == :not_neighbors
+}
+
+test "every bag has a place, unless the flight is uncovered" {
+  departing = flight("BA", "05:00-07:00")
+  wrong = each(Load { local: 9 }, Load { local: 11 }, Load { transfer: 10 })
+  expect flaw(departing, given("05:00", 0, [wrong])) == :bags_misplaced
+  expect flaw(departing, none) is none
+}
+
+test "categories share a chute only by a merge that the flight permits" {
+  departing = flight("BA", "05:00-07:00", 10, 5, 2)
+  loads = [Load { local: 10, priority: 2 }, Load { transfer: 5 }]
+  expect flaw(departing, given("05:00", 0, loads, :priority_with_local)) is none
+  expect flaw(departing, given("05:00", 0, loads, each(Merge.separate, Merge.transfer_with_local)))
+    == :merge_not_permitted
+
+  strict = Flight { ..departing, keep_apart: [:priority] }
+  expect flaw(strict, given("05:00", 0, loads, :priority_with_local)) == :merge_not_permitted
+}
