@@ -1,5 +1,6 @@
 // Finds where a plan breaks a rule. It shares no state with the search, whose answers it judges.
 import ./airport { Category, Chute, Flight }
+import ./clock { Minute }
 import ./departure { Assignment, Departure, Load, Merge }
 import ./rules
 
@@ -45,4 +46,73 @@ fn is_within(load: Load, merge: Merge) -> Bool {
   Category.all.all(category => {
     merge.joins.has(category) or load.of(category) == 0 or load.of(category) == load.total()
   })
+}
+
+// Returns a chute that's over one of its limits, and a minute when it is.
+pub fn find_overload(chutes: [Chute], departures: [Departure]) -> (Size, Minute)? {
+  claim (result is none) == rules.keeps_chute_limits(chutes, departures)
+
+  for at, chute in chutes {
+    if find_overload_on(departures, at, chute) is some(minute) { return (at, minute) }
+  }
+
+  none
+}
+
+// A chute only gets busier when a flight opens on it, so the other minutes needn't be looked at.
+fn find_overload_on(departures: [Departure], at: Size, chute: Chute) -> Minute? {
+  claim if result is some(minute) {
+    not rules.is_within_limits(departures, at, chute, Int(minute))
+  }
+
+  claim if result is none {
+    every minute: Minute { rules.is_within_limits(departures, at, chute, Int(minute)) }
+  }
+
+  for index, departure in departures {
+    invariant every done in departures[..index] { fits_as_it_opens(departures, at, chute, done) }
+
+    given = departure.assignment else continue
+    if departure.bags_on(at, given.opens) is none { continue }
+    if not is_within_limits(departures, at, chute, given.opens) { return given.opens }
+  }
+
+  prove every minute: Minute { rules.is_within_limits(departures, at, chute, Int(minute)) } by {
+    openings_are_the_peaks(departures, at, chute, Int(minute))
+  }
+
+  none
+}
+
+fn is_within_limits(departures: [Departure], at: Size, chute: Chute, minute: Minute) -> Bool {
+  claim result == rules.is_within_limits(departures, at, chute, Int(minute))
+
+  departures.count(departure => departure.bags_on(at, minute) is not none) <= chute.max_flights
+    and departures.sum(departure => departure.bags_on(at, minute) else 0) <= chute.max_bags
+}
+
+spec fn fits_as_it_opens(departures: [Departure], at: Int, chute: Chute, one: Departure) -> Bool {
+  given = one.assignment else return true
+  not rules.is_served_by(one, at, Int(given.opens))
+    or rules.is_within_limits(departures, at, chute, Int(given.opens))
+}
+
+proof fn openings_are_the_peaks(departures: [Departure], at: Int, chute: Chute, minute: Int) {
+  require every departure in departures { fits_as_it_opens(departures, at, chute, departure) }
+  decreases max(0, minute + 1_000_000_001)
+  claim rules.is_within_limits(departures, at, chute, minute)
+
+  if minute < -1_000_000_000 { return }
+  openings_are_the_peaks(departures, at, chute, minute - 1)
+  if departures.any(
+    one => rules.is_served_by(one, at, minute) and not rules.is_served_by(one, at, minute - 1)
+  ) {
+    return
+  }
+
+  sum_le(
+    departures,
+    one => rules.bags_on(one, at, minute),
+    one => rules.bags_on(one, at, minute - 1),
+  )
 }

@@ -32,3 +32,12 @@ pub fn Assignment.end_chute(self) -> Int { @first_chute + @loads.size }
 
 // A flight with no assignment is uncovered.
 pub data Departure { flight: Flight, assignment: Assignment? }
+
+// Returns how many of the flight's bags the chute is holding room for at that minute, or none if it
+// isn't serving the flight.
+pub fn Departure.bags_on(self, chute: Int, minute: Minute) -> Int? {
+  given = try @assignment
+  is_served =
+    given.first_chute <= chute < given.end_chute() and given.opens <= minute < @flight.closes
+  if is_served { given.loads[chute - given.first_chute].total() } else { none }
+}

@@ -1,6 +1,7 @@
 // A plan that keeps the rules. There's no way to make one that doesn't.
 import ./airport { Airport, Bags, Chute }
 import ./audit
+import ./clock { Minute }
 import ./departure { Assignment, Departure }
 import ./rules
 
@@ -12,9 +13,13 @@ pub type Plan {
   // A covered flight opens in time, with all its bags on neighboring chutes, mixed only as
   // permitted.
   claim every departure in @departures { rules.is_sound(@chutes, departure) }
+  // A chute never serves more flights or bags than its limits allow.
+  claim rules.keeps_chute_limits(@chutes, @departures)
 
 // Flights and chutes are given by their positions in the airport's lists.
-pub type Violation = flawed(flight: Size, flaw: audit.Flaw)
+pub type Violation =
+  | flawed(flight: Size, flaw: audit.Flaw)
+  | chute_overloaded(chute: Size, at: Minute)
 
 // Takes an assignment for each flight, from the planner or from a person, and none for a flight
 // that's uncovered.
@@ -40,9 +45,15 @@ pub fn Plan.checked(airport: Airport, assignments: [Assignment?]) -> Plan fails 
 
 fn check_rules(airport: Airport, departures: [Departure]) fails Violation {
   // A plan is refused if it breaks a rule, and for no other reason.
-  claim succeeds == every departure in departures { rules.is_sound(airport.chutes, departure) }
+  claim succeeds
+    == ((every departure in departures { rules.is_sound(airport.chutes, departure) })
+      and rules.keeps_chute_limits(airport.chutes, departures))
 
   for at, departure in departures {
     if audit.find_flaw(airport.chutes, departure) is some(flaw) { fail :flawed(at, flaw) }
+  }
+
+  if audit.find_overload(airport.chutes, departures) is some((chute, minute)) {
+    fail :chute_overloaded(chute, minute)
   }
 }

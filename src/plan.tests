@@ -16,6 +16,7 @@ fn flaw(departing: Flight, assignment: Assignment?) -> audit.Flaw? {
   airport = airport_of([chute(), chute(), chute(row: "B")], [departing], 1000)
   match try violation(airport, [assignment]) {
     :flawed(_, found) => found
+    else => panic("one small flight can't break another rule")
   }
 }
 
@@ -50,4 +51,22 @@ test "categories share a chute only by a merge that the flight permits" {
 
   strict = Flight { ..departing, keep_apart: [:priority] }
   expect flaw(strict, given("05:00", 0, loads, :priority_with_local)) == :merge_not_permitted
+}
+
+fn local_bags(opens: Str, first_chute: Size, count: Bags = 10) -> Assignment? {
+  given(opens, first_chute, [Load { local: count }])
+}
+
+test "a chute takes its next flight as the last one closes, and not before" {
+  airport = airport_of([chute()], [flight("BA", "05:00-07:00"), flight("U2", "06:59-09:00")], 10)
+  expect violation(airport, [local_bags("05:00", 0), local_bags("07:00", 0)]) is none
+  expect violation(airport, [local_bags("05:00", 0), local_bags("06:59", 0)])
+    == :chute_overloaded(0, time("06:59"))
+}
+
+test "flights that share a chute share its room for bags" {
+  flights = [flight("BA", "06:00-07:00"), flight("U2", "05:00-09:00")]
+  both = [local_bags("06:00", 0), local_bags("05:00", 0)]
+  expect violation(airport_of([chute(20, 2)], flights), both) is none
+  expect violation(airport_of([chute(19, 2)], flights), both) == :chute_overloaded(0, time("06:00"))
 }

@@ -1,6 +1,7 @@
 // The rules of NOTES.md, as claims state them. None of this runs: audit.stet has the code that's
 // proved to agree with it.
 import ./airport { Category, Chute, Flight }
+import ./clock { Minute }
 import ./departure { Assignment, Departure, Load, Merge }
 
 pub spec fn opens_in_time(flight: Flight, given: Assignment) -> Bool {
@@ -43,4 +44,29 @@ pub spec fn is_sound(chutes: [Chute], departure: Departure) -> Bool {
     and has_neighboring_chutes(chutes, given)
     and places_every_bag(departure.flight, given)
     and merges_as_permitted(departure.flight, given)
+}
+
+pub spec fn is_served_by(departure: Departure, chute: Int, minute: Int) -> Bool {
+  given = departure.assignment else return false
+  given.first_chute <= chute < given.first_chute + given.loads.size
+    and Int(given.opens) <= minute < Int(departure.flight.closes)
+}
+
+pub spec fn bags_on(departure: Departure, chute: Int, minute: Int) -> Int {
+  given = departure.assignment else return 0
+  if not is_served_by(departure, chute, minute) { return 0 }
+  load = given.loads[chute - given.first_chute]
+  load.local + load.transfer + load.priority
+}
+
+pub spec fn is_within_limits(departures: [Departure], at: Int, chute: Chute, minute: Int) -> Bool {
+  departures.count(departure => is_served_by(departure, at, minute)) <= chute.max_flights
+    and departures.sum(departure => bags_on(departure, at, minute)) <= chute.max_bags
+}
+
+// Rule 1.
+pub spec fn keeps_chute_limits(chutes: [Chute], departures: [Departure]) -> Bool {
+  every at, chute in chutes {
+    every minute: Minute { is_within_limits(departures, at, chute, Int(minute)) }
+  }
 }
