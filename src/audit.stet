@@ -1,7 +1,7 @@
 // Finds where a plan breaks a rule. It shares no state with the search, whose answers it judges.
 import ./airport { Category, Chute, Flight }
 import ./clock { Minute }
-import ./departure { Assignment, Departure, Load, Merge }
+import ./departure { Assignment, Departure, Load, Merge, is_at_home }
 import ./rules
 
 pub type Flaw = wrong_opening | not_neighbors | bags_misplaced | merge_not_permitted
@@ -115,4 +115,40 @@ proof fn openings_are_the_peaks(departures: [Departure], at: Int, chute: Chute, 
     one => rules.bags_on(one, at, minute),
     one => rules.bags_on(one, at, minute - 1),
   )
+}
+
+// Returns a flight, and a chute that it has borrowed while the chute's own airline needs it.
+pub fn find_wrongful_loan(chutes: [Chute], departures: [Departure]) -> (Size, Size)? {
+  claim (result is none) == rules.respects_leases(chutes, departures)
+
+  for index, user in departures {
+    given = user.assignment else continue
+    for chute in given.first_chute..min(given.end_chute(), chutes.size) {
+      if departures.any(other => deprives(chutes, user, chute, other)) { return (index, chute) }
+    }
+  }
+
+  none
+}
+
+fn deprives(chutes: [Chute], user: Departure, chute: Size, other: Departure) -> Bool {
+  require chute < chutes.size
+  claim result == not rules.leaves_alone(chutes, user, chute, other)
+
+  given = user.assignment else return false
+
+  // A flight's need for a chute is the same throughout its hours, so one minute settles it.
+  minute = max(given.opens, other.flight.opens)
+  prove if user.flight.airline != other.flight.airline
+      and rules.is_served_by(user, chute, Int(minute))
+      and rules.needs(chutes, other, chute, Int(minute)) {
+    not rules.leaves_alone(chutes, user, chute, other)
+  }
+
+  minute < other.flight.closes
+    and user.bags_on(chute, minute) is not none
+    and chutes[chute].leased_to == other.flight.airline
+    and user.flight.airline != other.flight.airline
+    and (other.bags_on(chute, minute) is not none
+      or not is_at_home(chutes, other.flight, other.assignment))
 }

@@ -1,5 +1,5 @@
 // What a plan gives to one flight.
-import ./airport { Bags, Category, Flight }
+import ./airport { Bags, Category, Chute, Flight }
 import ./clock { Minute }
 
 // Each merge lets the categories that it joins share chutes. They're listed from the mildest.
@@ -40,4 +40,13 @@ pub fn Departure.bags_on(self, chute: Int, minute: Minute) -> Int? {
   is_served =
     given.first_chute <= chute < given.end_chute() and given.opens <= minute < @flight.closes
   if is_served { given.loads[chute - given.first_chute].total() } else { none }
+}
+
+// A flight is at home if it has all that it wants, and has it within its airline's leased area.
+pub fn is_at_home(chutes: [Chute], flight: Flight, assignment: Assignment?) -> Bool {
+  given = assignment else return false
+  given.opens == flight.opens
+    and given.merge is :separate
+    and given.end_chute() <= chutes.size
+    and every at in given.first_chute..given.end_chute() { chutes[at].leased_to == flight.airline }
 }

@@ -15,11 +15,14 @@ pub type Plan {
   claim every departure in @departures { rules.is_sound(@chutes, departure) }
   // A chute never serves more flights or bags than its limits allow.
   claim rules.keeps_chute_limits(@chutes, @departures)
+  // A leased chute is lent only when its own airline doesn't need it.
+  claim rules.respects_leases(@chutes, @departures)
 
 // Flights and chutes are given by their positions in the airport's lists.
 pub type Violation =
   | flawed(flight: Size, flaw: audit.Flaw)
   | chute_overloaded(chute: Size, at: Minute)
+  | lent_while_needed(borrower: Size, chute: Size)
 
 // Takes an assignment for each flight, from the planner or from a person, and none for a flight
 // that's uncovered.
@@ -47,7 +50,8 @@ fn check_rules(airport: Airport, departures: [Departure]) fails Violation {
   // A plan is refused if it breaks a rule, and for no other reason.
   claim succeeds
     == ((every departure in departures { rules.is_sound(airport.chutes, departure) })
-      and rules.keeps_chute_limits(airport.chutes, departures))
+      and rules.keeps_chute_limits(airport.chutes, departures)
+      and rules.respects_leases(airport.chutes, departures))
 
   for at, departure in departures {
     if audit.find_flaw(airport.chutes, departure) is some(flaw) { fail :flawed(at, flaw) }
@@ -55,5 +59,9 @@ fn check_rules(airport: Airport, departures: [Departure]) fails Violation {
 
   if audit.find_overload(airport.chutes, departures) is some((chute, minute)) {
     fail :chute_overloaded(chute, minute)
+  }
+
+  if audit.find_wrongful_loan(airport.chutes, departures) is some((borrower, chute)) {
+    fail :lent_while_needed(borrower, chute)
   }
 }

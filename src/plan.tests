@@ -70,3 +70,26 @@ test "flights that share a chute share its room for bags" {
   expect violation(airport_of([chute(20, 2)], flights), both) is none
   expect violation(airport_of([chute(19, 2)], flights), both) == :chute_overloaded(0, time("06:00"))
 }
+
+// U2 borrows the first of BA's two chutes, and the third chute is for anyone.
+fn loan_violation(owners_hours: Str, owners_assignment: Assignment?) -> Violation? {
+  chutes = [chute(100, 2, "BA"), chute(100, 2, "BA"), chute()]
+  airport = airport_of(chutes, [flight("U2", "05:00-07:00"), flight("BA", owners_hours)], 10)
+  violation(airport, [local_bags("05:00", 0), owners_assignment])
+}
+
+test "a chute may be lent while its airline has no flight due, or has room enough at home" {
+  expect loan_violation(each("03:00-05:00", "07:00-09:00"), none) is none
+  expect loan_violation("06:00-08:00", local_bags("06:00", 1)) is none
+}
+
+test "no chute is lent while its airline uses it, goes without, waits, merges or goes elsewhere" {
+  assignment = each(
+    local_bags("06:00", 0),
+    none,
+    local_bags("07:00", 1),
+    given("06:00", 1, [Load { local: 10 }], :all_together),
+    local_bags("06:00", 2),
+  )
+  expect loan_violation("06:00-08:00", assignment) == :lent_while_needed(0, 0)
+}

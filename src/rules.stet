@@ -70,3 +70,36 @@ pub spec fn keeps_chute_limits(chutes: [Chute], departures: [Departure]) -> Bool
     every minute: Minute { is_within_limits(departures, at, chute, Int(minute)) }
   }
 }
+
+spec fn has_all_it_wants_at_home(chutes: [Chute], departure: Departure) -> Bool {
+  given = departure.assignment else return false
+  end = given.first_chute + given.loads.size
+  given.opens == departure.flight.opens
+    and given.merge is :separate
+    and end <= chutes.size
+    and every at in given.first_chute..end { chutes[at].leased_to == departure.flight.airline }
+}
+
+// During its usual hours, a flight needs the leased chutes that it's using. If it has to make do
+// with less, or to leave its airline's area, it needs all of that area.
+pub spec fn needs(chutes: [Chute], departure: Departure, chute: Int, minute: Int) -> Bool {
+  0 <= chute < chutes.size
+    and chutes[chute].leased_to == departure.flight.airline
+    and Int(departure.flight.opens) <= minute < Int(departure.flight.closes)
+    and (is_served_by(departure, chute, minute) or not has_all_it_wants_at_home(chutes, departure))
+}
+
+pub spec fn leaves_alone(chutes: [Chute], user: Departure, chute: Int, other: Departure) -> Bool {
+  user.flight.airline == other.flight.airline or every minute: Minute {
+    not (is_served_by(user, chute, Int(minute)) and needs(chutes, other, chute, Int(minute)))
+  }
+}
+
+// Rule 2.
+pub spec fn respects_leases(chutes: [Chute], departures: [Departure]) -> Bool {
+  every user in departures {
+    every chute in 0..chutes.size {
+      every other in departures { leaves_alone(chutes, user, chute, other) }
+    }
+  }
+}
