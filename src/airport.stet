@@ -58,6 +58,10 @@ pub fn Flight.expected(self, category: Category) -> Int {
   @bags.sum(arrival => if arrival.category == category { arrival.count } else { 0 })
 }
 
+pub fn Flight.arrived_by(self, minute: Minute) -> Int {
+  @bags.sum(arrival => if arrival.at <= minute { arrival.count } else { 0 })
+}
+
 // Says whether any of the flight's usual time falls between `from` and `until`.
 pub fn Flight.is_due_during(self, from: Minute, until: Minute) -> Bool {
   @opens < until and from < @closes

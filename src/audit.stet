@@ -1,5 +1,5 @@
 // Finds where a plan breaks a rule. It shares no state with the search, whose answers it judges.
-import ./airport { Category, Chute, Flight }
+import ./airport { Bags, Category, Chute, Flight }
 import ./clock { Minute }
 import ./departure { Assignment, Departure, Load, Merge, is_at_home }
 import ./rules
@@ -151,4 +151,87 @@ fn deprives(chutes: [Chute], user: Departure, chute: Size, other: Departure) -> 
     and user.flight.airline != other.flight.airline
     and (other.bags_on(chute, minute) is not none
       or not is_at_home(chutes, other.flight, other.assignment))
+}
+
+// Returns a minute when a flight is being delayed, although the store is over its size.
+pub fn find_overfilling_delay(size: Bags, departures: [Departure]) -> Minute? {
+  claim (result is none) == rules.store_holds_delays(size, departures)
+
+  minutes = turning_points(departures)
+  for minute in minutes {
+    if not store_copes(size, departures, minute) { return minute }
+  }
+
+  prove every minute: Minute { rules.store_copes(size, departures, Int(minute)) } by {
+    turning_points_are_the_worst(size, departures, Int(minute))
+  }
+
+  none
+}
+
+// Returns the only minutes when the store can get fuller, or a delay can begin.
+pub fn turning_points(departures: [Departure]) -> Set<Minute> {
+  claim every departure in departures {
+    result.has(departure.flight.opens)
+      and every arrival in departure.flight.bags { result.has(arrival.at) }
+  }
+
+  var minutes = Set<Minute>()
+  for departure in departures {
+    minutes.add(departure.flight.opens)
+    for arrival in departure.flight.bags { minutes.add(arrival.at) }
+  }
+
+  minutes
+}
+
+fn store_copes(size: Bags, departures: [Departure], minute: Minute) -> Bool {
+  claim result == rules.store_copes(size, departures, Int(minute))
+
+  is_any_delayed = departures.any(departure => {
+    departure.assignment is some(given) and departure.flight.opens <= minute < given.opens
+  })
+
+  not is_any_delayed or bags_in_store(departures, minute) <= size
+}
+
+pub fn bags_in_store(departures: [Departure], minute: Minute) -> Int {
+  claim result == rules.bags_in_store(departures, Int(minute))
+
+  departures.sum(departure => departure.bags_in_store(minute))
+}
+
+spec fn turns_at(flight: Flight, minute: Int) -> Bool {
+  Int(flight.opens) == minute or flight.bags.any(arrival => Int(arrival.at) == minute)
+}
+
+proof fn turning_points_are_the_worst(size: Int, departures: [Departure], minute: Int) {
+  require every departure in departures {
+    rules.store_copes(size, departures, Int(departure.flight.opens))
+      and every arrival in departure.flight.bags {
+        rules.store_copes(size, departures, Int(arrival.at))
+      }
+  }
+
+  decreases max(0, minute + 1_000_000_001)
+  claim rules.store_copes(size, departures, minute)
+
+  if minute < -1_000_000_000 or departures.any(one => turns_at(one.flight, minute)) { return }
+  turning_points_are_the_worst(size, departures, minute - 1)
+  prove every one in departures {
+    rules.waiting_bags(one, minute) <= rules.waiting_bags(one, minute - 1)
+  } by {
+    nothing_arrives(one.flight, minute)
+  }
+
+  sum_le(
+    departures,
+    one => rules.waiting_bags(one, minute),
+    one => rules.waiting_bags(one, minute - 1),
+  )
+}
+
+proof fn nothing_arrives(flight: Flight, minute: Int) {
+  require not turns_at(flight, minute)
+  claim 0 <= rules.arrived_by(flight, minute) == rules.arrived_by(flight, minute - 1)
 }

@@ -50,3 +50,10 @@ pub fn is_at_home(chutes: [Chute], flight: Flight, assignment: Assignment?) -> B
     and given.end_chute() <= chutes.size
     and every at in given.first_chute..given.end_chute() { chutes[at].leased_to == flight.airline }
 }
+
+// Bags wait in the store until their chutes open. An uncovered flight's are taken out by hand at
+// its usual opening time.
+pub fn Departure.bags_in_store(self, minute: Minute) -> Int {
+  released = @assignment?.opens else @flight.opens
+  if minute < released { @flight.arrived_by(minute) } else { 0 }
+}

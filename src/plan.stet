@@ -17,12 +17,15 @@ pub type Plan {
   claim rules.keeps_chute_limits(@chutes, @departures)
   // A leased chute is lent only when its own airline doesn't need it.
   claim rules.respects_leases(@chutes, @departures)
+  // Opening is delayed only if the early bag store can hold everything that arrives meanwhile.
+  claim rules.store_holds_delays(@early_store, @departures)
 
 // Flights and chutes are given by their positions in the airport's lists.
 pub type Violation =
   | flawed(flight: Size, flaw: audit.Flaw)
   | chute_overloaded(chute: Size, at: Minute)
   | lent_while_needed(borrower: Size, chute: Size)
+  | store_overfilled(at: Minute)
 
 // Takes an assignment for each flight, from the planner or from a person, and none for a flight
 // that's uncovered.
@@ -51,7 +54,8 @@ fn check_rules(airport: Airport, departures: [Departure]) fails Violation {
   claim succeeds
     == ((every departure in departures { rules.is_sound(airport.chutes, departure) })
       and rules.keeps_chute_limits(airport.chutes, departures)
-      and rules.respects_leases(airport.chutes, departures))
+      and rules.respects_leases(airport.chutes, departures)
+      and rules.store_holds_delays(airport.early_store, departures))
 
   for at, departure in departures {
     if audit.find_flaw(airport.chutes, departure) is some(flaw) { fail :flawed(at, flaw) }
@@ -64,4 +68,38 @@ fn check_rules(airport: Airport, departures: [Departure]) fails Violation {
   if audit.find_wrongful_loan(airport.chutes, departures) is some((borrower, chute)) {
     fail :lent_while_needed(borrower, chute)
   }
+
+  if audit.find_overfilling_delay(airport.early_store, departures) is some(minute) {
+    fail :store_overfilled(minute)
+  }
+}
+
+// The two claims below are about harm, and are worded without the rules.
+
+// If the store is ever too full, it would have been just as full with no delays.
+pub proof fn delays_never_cause_an_overflow(plan: Plan, minute: Minute) {
+  spec stored = rules.bags_in_store(plan.departures, Int(minute))
+  claim stored <= plan.early_store
+    or stored == plan.departures.sum(departure => {
+      if minute < departure.flight.opens {
+        rules.arrived_by(departure.flight, Int(minute))
+      } else {
+        0
+      }
+    })
+}
+
+// While an uncovered flight is due, no other airline is on a chute that its own airline pays for.
+pub proof fn nobody_is_crowded_out_of_their_area(
+  plan: Plan,
+  stranded: Departure,
+  other: Departure,
+  chute: Size,
+  minute: Minute,
+) {
+  require plan.departures.has(stranded), plan.departures.has(other), chute < plan.chutes.size
+  require stranded.assignment is none, stranded.flight.opens <= minute < stranded.flight.closes
+  require plan.chutes[chute].leased_to == stranded.flight.airline
+  claim other.flight.airline == stranded.flight.airline
+    or not rules.is_served_by(other, chute, Int(minute))
 }

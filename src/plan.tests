@@ -1,4 +1,4 @@
-import ./airport { Flight }
+import ./airport { Arrival, Flight }
 import ./departure { Load, Merge }
 import ./samples { airport_of, chute, flight, time }
 
@@ -92,4 +92,23 @@ test "no chute is lent while its airline uses it, goes without, waits, merges or
     local_bags("06:00", 2),
   )
   expect loan_violation("06:00-08:00", assignment) == :lent_while_needed(0, 0)
+}
+
+// BA's 10 bags arrive at 05:00. U2 opens at 06:00, and has 5 early bags at 05:20.
+fn store_violation(size: Bags, opens: Str, other: Assignment?) -> Violation? {
+  bags: List<Arrival> = [Arrival { at: time("05:20"), count: 5 }]
+  flights = [flight("BA", "05:00-07:00"), Flight { ..flight("U2", "06:00-08:00"), bags }]
+  violation(airport_of([chute(), chute()], flights, size), [local_bags(opens, 0), other])
+}
+
+test "a delay needs room for its own bags and for everyone's early ones" {
+  other = each(local_bags("06:00", 1, 5), none)
+  expect store_violation(9, "05:01", other) == :store_overfilled(time("05:00"))
+  expect store_violation(10, "05:20", other) is none
+  expect store_violation(14, "05:21", other) == :store_overfilled(time("05:20"))
+  expect store_violation(15, "06:00", other) is none
+}
+
+test "early bags that overfill the store don't spoil a plan that has no delays" {
+  expect store_violation(0, "05:00", local_bags("06:00", 1, 5)) is none
 }

@@ -103,3 +103,30 @@ pub spec fn respects_leases(chutes: [Chute], departures: [Departure]) -> Bool {
     }
   }
 }
+
+pub spec fn arrived_by(flight: Flight, minute: Int) -> Int {
+  flight.bags.sum(arrival => if Int(arrival.at) <= minute { arrival.count } else { 0 })
+}
+
+pub spec fn waiting_bags(departure: Departure, minute: Int) -> Int {
+  released = if departure.assignment is some(given) { given.opens } else { departure.flight.opens }
+  if minute < Int(released) { arrived_by(departure.flight, minute) } else { 0 }
+}
+
+pub spec fn bags_in_store(departures: [Departure], minute: Int) -> Int {
+  departures.sum(departure => waiting_bags(departure, minute))
+}
+
+pub spec fn is_held_back(departure: Departure, minute: Int) -> Bool {
+  departure.assignment is some(given) and Int(departure.flight.opens) <= minute < Int(given.opens)
+}
+
+pub spec fn store_copes(size: Int, departures: [Departure], minute: Int) -> Bool {
+  bags_in_store(departures, minute) <= size
+    or every departure in departures { not is_held_back(departure, minute) }
+}
+
+// Rule 3.
+pub spec fn store_holds_delays(size: Int, departures: [Departure]) -> Bool {
+  every minute: Minute { store_copes(size, departures, Int(minute)) }
+}
