@@ -1,0 +1,50 @@
+import ./airport { Chute, Flight }
+import ./samples { airport_of, chute, flight }
+
+// Describes each flight's assignment, as in "05:00 separate 0..2".
+fn planned(chutes: [Chute], flights: [Flight], early_store: u32 = 0) -> List<Text> {
+  make_plan(airport_of(chutes, flights, early_store)).departures.map(departure => {
+    given = departure.assignment else return "uncovered"
+    "{given.opens} {given.merge.name} {given.first_chute}..{given.end_chute()}"
+  })
+}
+
+test "with enough chutes, each category has its own" {
+  expect planned(List.filled(3, chute()), [flight("BA", "05:00-07:00", 50, 20, 5)])
+    == ["05:00 separate 0..3"]
+}
+
+test "with too few, the mildest merge that's permitted is made" {
+  mixed = flight("BA", "05:00-07:00", 50, 20, 5)
+  strict = Flight { ..mixed, keep_apart: [:priority] }
+  expect planned([chute(), chute()], [mixed]) == ["05:00 priority_with_local 0..2"]
+  expect planned([chute(), chute()], [strict]) == ["05:00 transfer_with_local 0..2"]
+  expect planned([chute()], [mixed]) == ["05:00 all_together 0..1"]
+  expect planned([chute()], [strict]) == ["uncovered"]
+}
+
+test "a flight's chutes don't span two rows" {
+  large = flight("BA", "05:00-07:00", 150)
+  expect planned([chute(row: "A"), chute(row: "B")], [large]) == ["uncovered"]
+  expect planned([chute(row: "A"), chute(row: "B"), chute(row: "B")], [large])
+    == ["05:00 separate 1..3"]
+}
+
+test "a chute is used again once it closes, and shared if its limits allow" {
+  expect planned([chute()], [flight("BA", "07:00-09:00"), flight("U2", "05:00-07:00")])
+    == ["07:00 separate 0..1", "05:00 separate 0..1"]
+
+  three = List.filled(3, flight("BA", "05:00-07:00"))
+  limited = each(chute(100, 2), chute(29, 3))
+  expect planned([limited], three).count(line => line == "uncovered") == 1
+}
+
+test "an airline uses its own area first" {
+  expect planned([chute(), chute(leased_to: "BA")], [flight("BA", "05:00-07:00")])
+    == ["05:00 separate 1..2"]
+}
+
+test "an airport may have no chutes, or no flights" {
+  expect planned([], [flight("BA", "05:00-07:00")]) == ["uncovered"]
+  expect planned([chute()], []).is_empty()
+}
