@@ -3,6 +3,7 @@ import ./airport { Airport }
 import ./clock { Minute }
 import ./departure { Assignment }
 import ./packing { Arrangement, Room }
+import ./store { Store }
 import ./timeline { Booking, Timeline }
 
 pub type Board {
@@ -11,6 +12,7 @@ pub type Board {
   pub readonly arrangements: List<List<Arrangement>>,  // by flight
   pub readonly row_ends: List<Size>,  // by chute: the position just past the end of its row
   timelines: List<Timeline>,  // by chute
+  store: Store,
 }
 
 // Every flight starts out uncovered.
@@ -26,6 +28,7 @@ pub fn Board.new(airport: Airport) -> Board {
     arrangements: airport.flights.map(packing.arrangements),
     row_ends,
     timelines: List.filled(airport.chutes.size, Timeline()),
+    store: Store(airport),
   }
 }
 
@@ -38,7 +41,13 @@ pub fn Board.assign(edit self, flight: Size, take given: Assignment) {
     @timelines[given.first_chute + offset].book(booking)
   }
 
+  @store.hold(@airport.flights[flight], given.opens)
   @assignments[flight] = given
+}
+
+// Returns the latest that an uncovered flight could open, given its own limit and the store's.
+pub fn Board.latest_opening(self, flight: Size) -> Minute {
+  @store.latest_opening(@airport.flights[flight])
 }
 
 // Returns what each chute could take of a flight that opened then.

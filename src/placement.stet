@@ -2,17 +2,49 @@
 import ./board { Board }
 import ./clock { Minute }
 import ./departure { Assignment }
-import ./packing { Arrangement, Room }
+import ./fairness
+import ./packing { Arrangement }
 
-// Returns none if there's no room for the flight, whatever it gives up.
+// Returns the assignment with the fewest points, or none if there's no room for the flight whatever
+// it gives up.
 pub fn best_for(board: Board, flight: Size) -> Assignment? {
-  opens = board.airport.flights[flight].opens
-  rooms = board.rooms(flight, opens)
+  wanted = board.airport.flights[flight]
+  var best: Assignment? = none, latest = board.latest_opening(flight)
   for arrangement in board.arrangements[flight] {
-    if best_run(board, flight, arrangement, opens, rooms) is some(found) { return found }
+    if best is some(found) {
+      // A wider merge is only worth making if it saves more minutes than it costs.
+      spare = fairness.points(wanted, found) - fairness.merge_points(arrangement.merge)
+      if spare <= 0 { break }
+      latest = Minute(min(Int(latest), Int(wanted.opens) + spare - 1))
+    }
+
+    opens = earliest_fit(board, flight, arrangement, latest) else continue
+    best = best_run(board, flight, arrangement, opens)
   }
 
-  none
+  best
+}
+
+// Opening later never leaves a flight less room, so this can be a binary search.
+fn earliest_fit(board: Board, flight: Size, arrangement: Arrangement, latest: Minute) -> Minute? {
+  var too_early = board.airport.flights[flight].opens, late_enough = latest
+  if fits(board, flight, arrangement, too_early) { return too_early }
+  if not fits(board, flight, arrangement, late_enough) { return none }
+  while late_enough - too_early > 1 {
+    middle = too_early + (late_enough - too_early) / 2
+    if fits(board, flight, arrangement, middle) { late_enough = middle } else { too_early = middle }
+  }
+
+  late_enough
+}
+
+fn fits(board: Board, flight: Size, arrangement: Arrangement, opens: Minute) -> Bool {
+  rooms = board.rooms(flight, opens)
+  any first_chute in 0..rooms.size {
+    rooms[first_chute] is not none and arrangement.layouts.any(layout => {
+      layout.width(rooms[first_chute..board.row_ends[first_chute]]) is not none
+    })
+  }
 }
 
 // Of the chutes that a flight takes, how many are outside its airline's area, and how many there
@@ -27,13 +59,8 @@ pub fn footprint(board: Board, flight: Size, first_chute: Size, width: Size) -> 
   Footprint { outside: run.count(chute => chute.leased_to != airline), width }
 }
 
-fn best_run(
-  board: Board,
-  flight: Size,
-  arrangement: Arrangement,
-  opens: Minute,
-  rooms: [Room],
-) -> Assignment? {
+fn best_run(board: Board, flight: Size, arrangement: Arrangement, opens: Minute) -> Assignment? {
+  rooms = board.rooms(flight, opens)
   var best: (Footprint, Size, Size)? = none
   for first_chute, room in rooms {
     if room is none { continue }

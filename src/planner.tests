@@ -1,5 +1,5 @@
-import ./airport { Chute, Flight }
-import ./samples { airport_of, chute, flight }
+import ./airport { Arrival, Chute, Flight }
+import ./samples { airport_of, chute, flight, time }
 
 // Describes each flight's assignment, as in "05:00 separate 0..2".
 fn planned(chutes: [Chute], flights: [Flight], early_store: u32 = 0) -> List<Text> {
@@ -47,4 +47,31 @@ test "an airline uses its own area first" {
 test "an airport may have no chutes, or no flights" {
   expect planned([], [flight("BA", "05:00-07:00")]) == ["uncovered"]
   expect planned([chute()], []).is_empty()
+}
+
+test "a flight opens as soon as a chute is free, if the store can hold its bags till then" {
+  flights = [flight("BA", "04:00-06:17"), flight("U2", "06:00-08:00")]
+  expect planned([chute()], flights, 10) == ["04:00 separate 0..1", "06:17 separate 0..1"]
+  expect planned([chute()], flights, 9).has("uncovered")
+}
+
+test "a flight isn't delayed past its latest opening" {
+  hurried = Flight { ..flight("U2", "06:00-08:00"), latest_opening: time("06:16") }
+  expect planned([chute()], [flight("BA", "04:00-06:17"), hurried], 10).has("uncovered")
+}
+
+test "another flight's early bags take room that a delay needs" {
+  bags: List<Arrival> = [Arrival { at: time("06:10"), count: 5 }]
+  later = Flight { ..flight("LH", "09:00-11:00"), bags }
+  flights = [flight("BA", "04:00-06:17"), flight("U2", "06:00-08:00"), later]
+  expect not planned([chute()], flights, 15).has("uncovered")
+  expect planned([chute()], flights, 14).has("uncovered")
+}
+
+test "a short delay is chosen over a merge, and a merge over a long delay" {
+  mixed = flight("U2", "06:00-08:00", 10, 0, 5)
+  expect planned([chute(), chute()], [flight("BA", "04:00-06:19"), mixed], 99)[1]
+    == "06:19 separate 0..2"
+  expect planned([chute(), chute()], [flight("BA", "04:00-06:21"), mixed], 99)[1]
+    == "06:00 priority_with_local 1..2"
 }
