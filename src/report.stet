@@ -1,0 +1,182 @@
+// What handlers are told, as a sheet to read or as JSON.
+import json { Json }
+import printf
+import unicode
+import ./airport { Airline, Category, Chute, Flight }
+import ./audit
+import ./clock { Minute }
+import ./departure { Assignment, Load }
+import ./plan { Plan }
+
+pub data Report {
+  flights: List<Covered>,  // by opening time
+  uncovered: List<Uncovered>,
+  airlines: List<AirlineTotals>,
+  store: StoreUse,
+}
+
+pub data Covered {
+  flight: Text,
+  opens: Minute,
+  closes: Minute,
+  delay_minutes: Int,
+  may_merge: List<Category>,
+  chutes: List<ChuteUse>,
+}
+
+pub data ChuteUse { chute: Text, bags: Load, lent_by: Airline? }
+pub data Uncovered { flight: Text, opens: Minute, closes: Minute, bags: Int }
+
+pub data AirlineTotals {
+  airline: Airline,
+  flights: Int = 0,
+  uncovered: Int = 0,
+  merged: Int = 0,
+  delayed: Int = 0,
+  delay_minutes: Int = 0,
+}
+
+// `peak_at` is the first minute of the peak, or none if the store stays empty.
+pub data StoreUse { size: Int, peak: Int, peak_at: Minute? }
+
+pub Report is Json
+
+pub fn Report.of(plan: Plan) -> Report {
+  var flights = List<Covered>(), uncovered = List<Uncovered>()
+  for departure in plan.departures {
+    flight = departure.flight
+    if departure.assignment is some(given) {
+      flights.push(covered(plan.chutes, flight, given))
+    } else {
+      bags = flight.bags.sum(arrival => arrival.count)
+      uncovered.push(Uncovered {
+        flight: flight.id,
+        opens: flight.opens,
+        closes: flight.closes,
+        bags,
+      })
+    }
+  }
+
+  flights.sort_by(flight => flight.opens)
+  uncovered.sort_by(flight => flight.opens)
+  Report { flights, uncovered, airlines: airline_totals(plan), store: store_use(plan) }
+}
+
+// Says whether somebody has to find another way for some of the bags.
+pub fn Report.needs_attention(self) -> Bool {
+  not @uncovered.is_empty() or @store.peak > @store.size
+}
+
+fn covered(chutes: [Chute], flight: Flight, given: Assignment) -> Covered {
+  Covered {
+    flight: flight.id,
+    opens: given.opens,
+    closes: flight.closes,
+    delay_minutes: Int(given.opens - flight.opens),
+    may_merge: given.merge.joins,
+    chutes: List.filled_by(given.loads.size, offset => {
+      chute = chutes[given.first_chute + offset]
+      lent_by = if chute.leased_to == flight.airline { none } else { chute.leased_to }
+      ChuteUse { chute: chute.id, bags: given.loads[offset], lent_by }
+    }),
+  }
+}
+
+fn airline_totals(plan: Plan) -> List<AirlineTotals> {
+  var by_airline = Map<Airline, AirlineTotals>()
+  for departure in plan.departures {
+    airline = departure.flight.airline
+    edit totals = by_airline.get_or_insert(airline, AirlineTotals { airline })
+    totals.flights += 1
+    given = departure.assignment else {
+      totals.uncovered += 1
+      continue
+    }
+
+    if given.merge is not :separate { totals.merged += 1 }
+    if given.opens > departure.flight.opens { totals.delayed += 1 }
+    totals.delay_minutes += Int(given.opens - departure.flight.opens)
+  }
+
+  by_airline.values().sorted_by(totals => totals.airline)
+}
+
+fn store_use(plan: Plan) -> StoreUse {
+  var found = StoreUse { size: plan.early_store, peak: 0, peak_at: none }
+  for minute in audit.turning_points(plan.departures).keys().sorted() {
+    stored = audit.bags_in_store(plan.departures, minute)
+    if stored > found.peak { (found.peak, found.peak_at) = (stored, minute) }
+  }
+
+  found
+}
+
+pub fn Report.json(self) -> Text { json.pretty(json.encode(self)) + "\n" }
+
+pub fn Report.sheet(self) -> Text {
+  var sections = List<Text>()
+  if not @flights.is_empty() {
+    heading: List<Text> = ["Flight", "Opens", "Closes", "Chute", "Bags", "Notes"]
+    sections.push(unicode.format_table([heading] + @flights.flat_map(flight_rows), []))
+  }
+
+  if not @uncovered.is_empty() { sections.push(@uncovered.map(uncovered_line).join("")) }
+  if not @airlines.is_empty() {
+    heading: List<Text> = ["Airline", "Flights", "Uncovered", "Merged", "Delayed", "Minutes"]
+    sections.push(unicode.format_table([heading] + @airlines.map(airline_row), [
+      :left,
+      :right,
+      :right,
+      :right,
+      :right,
+      :right,
+    ]))
+  }
+
+  sections.push(store_line(@store))
+  sections.join("\n")
+}
+
+// There's a row for each chute, and the first has what applies to them all.
+fn flight_rows(flight: Covered) -> List<List<Text>> {
+  List.filled_by(flight.chutes.size, at => {
+    used = flight.chutes[at]
+    var row: List<Text> = ["", "", ""], notes = List<Text>()
+    if at == 0 {
+      row = [flight.flight, "{flight.opens}", "{flight.closes}"]
+      if flight.delay_minutes > 0 { notes.push("opens {flight.delay_minutes} min late") }
+      if not flight.may_merge.is_empty() {
+        notes.push("may merge {flight.may_merge.map(category => category.name).join("+")}")
+      }
+    }
+
+    if used.lent_by is some(owner) { notes.push("lent by {owner}") }
+    row.extend([used.chute, load_text(used.bags)])
+    if not notes.is_empty() { row.push(notes.join("; ")) }
+    row
+  })
+}
+
+fn load_text(load: Load) -> Text {
+  if load.total() == 0 { return "none expected" }
+  present = Category.all.filter(category => load.of(category) > 0)
+  present.map(category => "{load.of(category)} {category.name}").join(", ")
+}
+
+fn uncovered_line(flight: Uncovered) -> Text {
+  name = printf.replace_control_chars(flight.flight)
+  "UNCOVERED: {name}, {flight.opens} to {flight.closes}, {flight.bags.with_noun("bag", "bags")}\n"
+}
+
+fn airline_row(totals: AirlineTotals) -> List<Text> {
+  counts = [totals.flights, totals.uncovered, totals.merged, totals.delayed, totals.delay_minutes]
+  var row: List<Text> = [totals.airline]
+  row + counts.map(count => "{count}")
+}
+
+fn store_line(store: StoreUse) -> Text {
+  at = store.peak_at else return "Early bag store: not used\n"
+  warning = if store.peak > store.size { " OVERFULL, even with no delays" } else { "" }
+  "Early bag store: peak {store.peak} of {store.size} at {at}{warning}\n"
+}
