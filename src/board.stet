@@ -1,18 +1,26 @@
 // A plan while it's being made. Flights and chutes go by their positions in the airport's lists.
-import ./airport { Airport }
+import ./airport { Airline, Airport }
 import ./clock { Minute }
-import ./departure { Assignment }
+import ./departure { Assignment, is_at_home }
 import ./packing { Arrangement, Room }
 import ./store { Store }
 import ./timeline { Booking, Timeline }
 
 pub type Board {
   pub readonly airport: read Airport,
-  pub readonly assignments: List<Assignment?>,  // by flight
-  pub readonly arrangements: List<List<Arrangement>>,  // by flight
-  pub readonly row_ends: List<Size>,  // by chute: the position just past the end of its row
-  timelines: List<Timeline>,  // by chute
+  airline_count: Size,
   store: Store,
+
+  // These have an item for each flight.
+  pub readonly assignments: List<Assignment?>,
+  pub readonly arrangements: List<List<Arrangement>>,
+  pub readonly airlines: List<Size>,
+  pub readonly is_home: List<Bool>,
+
+  // These have an item for each chute.
+  pub readonly row_ends: List<Size>,  // the position just past the end of its row
+  pub readonly owners: List<Size?>,
+  timelines: List<Timeline>,
 }
 
 // Every flight starts out uncovered.
@@ -22,8 +30,16 @@ pub fn Board.new(airport: Airport) -> Board {
     row_ends.grow_by(row.size, row_ends.size + row.size)
   }
 
+  var numbers = Map<Airline, Size>()
+  airlines = airport.flights.map(flight => numbers.get_or_insert(flight.airline, numbers.size))
+  owners =
+    airport.chutes.map(chute => some(numbers.get_or_insert(try chute.leased_to, numbers.size)))
   Board {
     airport,
+    airline_count: numbers.size,
+    airlines,
+    owners,
+    is_home: List.filled(airport.flights.size, false),
     assignments: List.filled(airport.flights.size, none),
     arrangements: airport.flights.map(packing.arrangements),
     row_ends,
@@ -42,7 +58,17 @@ pub fn Board.assign(edit self, flight: Size, take given: Assignment) {
   }
 
   @store.hold(@airport.flights[flight], given.opens)
+  @is_home[flight] = is_at_home(@airport.chutes, @airport.flights[flight], given)
   @assignments[flight] = given
+}
+
+// Leaves a flight uncovered, and returns what it had.
+pub fn Board.release(edit self, flight: Size) -> Assignment? {
+  given = try @assignments[flight].take()
+  for at in given.first_chute..given.end_chute() { @timelines[at].cancel(flight) }
+  @store.let_go(@airport.flights[flight], given.opens)
+  @is_home[flight] = false
+  given
 }
 
 // Returns the latest that an uncovered flight could open, given its own limit and the store's.
@@ -52,10 +78,27 @@ pub fn Board.latest_opening(self, flight: Size) -> Minute {
 
 // Returns what each chute could take of a flight that opened then.
 pub fn Board.rooms(self, flight: Size, opens: Minute) -> List<Room> {
-  wanted = @airport.flights[flight]
+  closes = @airport.flights[flight].closes
+  is_short = @airlines_short_of_room(opens, closes)
   List.filled_by(@timelines.size, at => {
-    chute = @airport.chutes[at]
-    if chute.leased_to is some(owner) and owner != wanted.airline { return none }
-    @timelines[at].room(chute, opens, wanted.closes)
+    room = try @timelines[at].room(@airport.chutes[at], opens, closes)
+    owner = @owners[at] else return room
+    if owner == @airlines[flight] { return room }
+    is_needed = is_short[owner] or @timelines[at].bookings.any(booking => {
+      @airlines[booking.flight] == owner and booking.overlaps(opens, closes)
+    })
+
+    if is_needed { none } else { room }
   })
+}
+
+// Says of each airline whether a flight of its own is due in that time, and isn't at home. One that
+// has yet to be placed counts too, so no loan is ever in the way of placing it.
+fn Board.airlines_short_of_room(self, from: Minute, until: Minute) -> List<Bool> {
+  var is_short = List.filled(@airline_count, false)
+  for at, flight in @airport.flights {
+    if not @is_home[at] and flight.is_due_during(from, until) { is_short[@airlines[at]] = true }
+  }
+
+  is_short
 }

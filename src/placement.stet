@@ -47,16 +47,28 @@ fn fits(board: Board, flight: Size, arrangement: Arrangement, opens: Minute) -> 
   }
 }
 
-// Of the chutes that a flight takes, how many are outside its airline's area, and how many there
-// are in all. Less is better, in that order.
-pub data Footprint { outside: Int, width: Int }
+// Of the chutes that a flight takes, this counts those that are borrowed, those that are outside
+// its airline's area, and all of them. Less is better, in that order.
+data Footprint { borrowed: Int, outside: Int, width: Int }
 
-pub Footprint is Ordered
+Footprint is Ordered
 
-pub fn footprint(board: Board, flight: Size, first_chute: Size, width: Size) -> Footprint {
-  airline = board.airport.flights[flight].airline
-  run = board.airport.chutes[first_chute..first_chute + width]
-  Footprint { outside: run.count(chute => chute.leased_to != airline), width }
+fn footprint(board: Board, flight: Size, first_chute: Size, width: Size) -> Footprint {
+  owners = board.owners[first_chute..first_chute + width]
+  outside = owners.count(owner => owner != board.airlines[flight])
+  Footprint { borrowed: outside - owners.count(owner => owner is none), outside, width }
+}
+
+// Says whether a flight is better off with `offered` than with `held`.
+pub fn is_better(board: Board, flight: Size, offered: Assignment?, held: Assignment?) -> Bool {
+  new = offered else return false
+  had = held else return true
+  rank(board, flight, new) < rank(board, flight, had)
+}
+
+fn rank(board: Board, flight: Size, given: Assignment) -> (Int, Footprint) {
+  points = fairness.points(board.airport.flights[flight], given)
+  (points, footprint(board, flight, given.first_chute, given.loads.size))
 }
 
 fn best_run(board: Board, flight: Size, arrangement: Arrangement, opens: Minute) -> Assignment? {

@@ -75,3 +75,28 @@ test "a short delay is chosen over a merge, and a merge over a long delay" {
   expect planned([chute(), chute()], [flight("BA", "04:00-06:21"), mixed], 99)[1]
     == "06:00 priority_with_local 1..2"
 }
+
+test "an idle leased chute is lent, but a common one is used first" {
+  visitor = flight("U2", "05:00-07:00")
+  expect planned([chute(leased_to: "BA")], [visitor]) == ["05:00 separate 0..1"]
+  expect planned([chute(leased_to: "BA"), chute()], [visitor]) == ["05:00 separate 1..2"]
+}
+
+test "a chute isn't lent if its airline will need it before the borrower closes" {
+  flights = [flight("U2", "05:00-07:00"), flight("BA", "06:59-09:00")]
+  expect planned([chute(100, each(1, 2), "BA")], flights, 99)
+    == ["uncovered", "06:59 separate 0..1"]
+}
+
+test "a borrower may wait for the airline to finish with its chute" {
+  flights = [flight("BA", "04:00-06:10"), flight("U2", "06:00-08:00")]
+  expect planned([chute(100, 2, "BA")], flights, 99)
+    == ["04:00 separate 0..1", "06:10 separate 0..1"]
+}
+
+test "an airline lends what's left over only if it has given up nothing" {
+  area = [chute(leased_to: "BA"), chute(leased_to: "BA", row: "B")]
+  visitor = flight("U2", "05:00-07:00")
+  expect not planned(area, [visitor, flight("BA", "06:00-08:00")]).has("uncovered")
+  expect planned(area, [visitor, flight("BA", "06:00-08:00", 10, 5)])[0] == "uncovered"
+}

@@ -23,6 +23,11 @@ pub fn Store.new(airport: Airport) -> Store {
 // Keeps the flight's bags from its usual opening time until `opens`.
 pub fn Store.hold(edit self, flight: Flight, opens: Minute) { @add(flight, flight.opens, opens, 1) }
 
+// Undoes `hold`.
+pub fn Store.let_go(edit self, flight: Flight, opens: Minute) {
+  @add(flight, flight.opens, opens, -1)
+}
+
 // Returns the latest that a flight can open, if the store isn't holding it back already.
 pub fn Store.latest_opening(self, flight: Flight) -> Minute {
   for at in @position(flight.opens)..@position(flight.must_open_by()) {
