@@ -54,6 +54,8 @@ pub fn Flight.must_open_by(self) -> Minute {
   @latest_opening else @opens + (@closes - @opens) / 2
 }
 
+pub fn Flight.total_bags(self) -> Int { @bags.sum(arrival => arrival.count) }
+
 pub fn Flight.expected(self, category: Category) -> Int {
   @bags.sum(arrival => if arrival.category == category { arrival.count } else { 0 })
 }

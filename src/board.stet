@@ -2,12 +2,14 @@
 import ./airport { Airline, Airport }
 import ./clock { Minute }
 import ./departure { Assignment, is_at_home }
+import ./fairness { Ledger }
 import ./packing { Arrangement, Room }
 import ./store { Store }
 import ./timeline { Booking, Timeline }
 
 pub type Board {
   pub readonly airport: read Airport,
+  pub readonly ledger: Ledger,
   airline_count: Size,
   store: Store,
 
@@ -36,6 +38,7 @@ pub fn Board.new(airport: Airport) -> Board {
     airport.chutes.map(chute => some(numbers.get_or_insert(try chute.leased_to, numbers.size)))
   Board {
     airport,
+    ledger: Ledger(numbers.size, airlines),
     airline_count: numbers.size,
     airlines,
     owners,
@@ -58,6 +61,7 @@ pub fn Board.assign(edit self, flight: Size, take given: Assignment) {
   }
 
   @store.hold(@airport.flights[flight], given.opens)
+  @ledger.cover(@airlines[flight], @airport.flights[flight], given)
   @is_home[flight] = is_at_home(@airport.chutes, @airport.flights[flight], given)
   @assignments[flight] = given
 }
@@ -67,8 +71,13 @@ pub fn Board.release(edit self, flight: Size) -> Assignment? {
   given = try @assignments[flight].take()
   for at in given.first_chute..given.end_chute() { @timelines[at].cancel(flight) }
   @store.let_go(@airport.flights[flight], given.opens)
+  @ledger.uncover(@airlines[flight], @airport.flights[flight], given)
   @is_home[flight] = false
   given
+}
+
+pub fn Board.points(self, flight: Size) -> Int {
+  fairness.points(@airport.flights[flight], @assignments[flight])
 }
 
 // Returns the latest that an uncovered flight could open, given its own limit and the store's.
@@ -101,4 +110,29 @@ fn Board.airlines_short_of_room(self, from: Minute, until: Minute) -> List<Bool>
   }
 
   is_short
+}
+
+// Returns the flights that are on these chutes at any time between `from` and `until`.
+pub fn Board.users(self, chutes: [Size], from: Minute, until: Minute) -> List<Size> {
+  var found = Set<Size>()
+  for at in chutes {
+    for booking in @timelines[at].bookings {
+      if booking.overlaps(from, until) { found.add(booking.flight) }
+    }
+  }
+
+  found.keys()
+}
+
+// Returns the flights whose loans would have to end if this one were no longer at home.
+pub fn Board.dependents(self, flight: Size) -> List<Size> {
+  if not @is_home[flight] { return [] }
+  airline = @airlines[flight]
+  area = positions(0, @owners.size).filter(at => @owners[at] == airline)
+  @users(area, @airport.flights[flight].opens, @airport.flights[flight].closes)
+    .filter(user => @airlines[user] != airline)
+}
+
+pub fn positions(first: Size, end: Size) -> List<Size> {
+  List.filled_by(end - first, at => first + at)
 }

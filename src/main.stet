@@ -1,4 +1,4 @@
-// chutes [--json] [FILE]
+// chutes [--json] [--effort N] [FILE]
 //
 // Reads an airport from the file or from standard input, and prints a plan for its chutes.
 import cli
@@ -10,8 +10,9 @@ import ./report { Report }
 
 // Shares an airport's baggage chutes among its departing flights.
 data Options {
-  file: cli.FileOrDash?,  // the airport, as JSON; standard input if it's left out
-  json: Bool,             // print the plan as JSON
+  file: cli.FileOrDash?,                  // the airport, as JSON; standard input if it's left out
+  json: Bool,                             // print the plan as JSON
+  effort: Size = planner.default_effort,  // attempts to help each flight that gave something up
 }
 
 Options is cli.Cli { file as "FILE" }
@@ -27,7 +28,7 @@ fn main() -> u8 {
   }
 
   given = Airport.read(source) catch e { return report_error(2, e.message) }
-  outcome = Report.of(planner.make_plan(given))
+  outcome = Report.of(planner.make_plan(given, options.effort))
   io.with_stdout(add => add(if options.json { outcome.json() } else { outcome.sheet() })) catch e {
     return report_error(3, "the output is incomplete: {e}")
   }

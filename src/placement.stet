@@ -5,21 +5,28 @@ import ./departure { Assignment }
 import ./fairness
 import ./packing { Arrangement }
 
+// Lets the search vary its choices.
+pub data Leaning {
+  skipped_merges: Size = 0,  // Passing over the mildest leaves more room for other flights.
+  near: Size = 0,            // Of places that are equally good, take the one nearest to this chute.
+}
+
 // Returns the assignment with the fewest points, or none if there's no room for the flight whatever
 // it gives up.
-pub fn best_for(board: Board, flight: Size) -> Assignment? {
+pub fn best_for(board: Board, flight: Size, leaning: Leaning) -> Assignment? {
   wanted = board.airport.flights[flight]
   var best: Assignment? = none, latest = board.latest_opening(flight)
-  for arrangement in board.arrangements[flight] {
-    if best is some(found) {
+  arrangements = board.arrangements[flight]
+  for arrangement in arrangements[min(leaning.skipped_merges, arrangements.size - 1)..] {
+    if best is not none {
       // A wider merge is only worth making if it saves more minutes than it costs.
-      spare = fairness.points(wanted, found) - fairness.merge_points(arrangement.merge)
+      spare = fairness.points(wanted, best) - fairness.merge_points(arrangement.merge)
       if spare <= 0 { break }
       latest = Minute(min(Int(latest), Int(wanted.opens) + spare - 1))
     }
 
     opens = earliest_fit(board, flight, arrangement, latest) else continue
-    best = best_run(board, flight, arrangement, opens)
+    best = best_run(board, flight, arrangement, opens, leaning.near)
   }
 
   best
@@ -71,19 +78,26 @@ fn rank(board: Board, flight: Size, given: Assignment) -> (Int, Footprint) {
   (points, footprint(board, flight, given.first_chute, given.loads.size))
 }
 
-fn best_run(board: Board, flight: Size, arrangement: Arrangement, opens: Minute) -> Assignment? {
+fn best_run(
+  board: Board,
+  flight: Size,
+  arrangement: Arrangement,
+  opens: Minute,
+  near: Size,
+) -> Assignment? {
   rooms = board.rooms(flight, opens)
-  var best: (Footprint, Size, Size)? = none
+  var best: (Footprint, Int, Size, Size)? = none
   for first_chute, room in rooms {
     if room is none { continue }
     for at, layout in arrangement.layouts {
       width = layout.width(rooms[first_chute..board.row_ends[first_chute]]) else continue
-      candidate = (footprint(board, flight, first_chute, width), first_chute, at)
+      candidate =
+        (footprint(board, flight, first_chute, width), (first_chute - near).abs(), first_chute, at)
       if best is none or candidate < (best else candidate) { best = candidate }
     }
   }
 
-  (_, first_chute, at) = try best
+  (_, _, first_chute, at) = try best
   loads = arrangement.layouts[at].loads(rooms[first_chute..])
   Assignment { opens, merge: arrangement.merge, first_chute, loads }
 }

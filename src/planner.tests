@@ -100,3 +100,42 @@ test "an airline lends what's left over only if it has given up nothing" {
   expect not planned(area, [visitor, flight("BA", "06:00-08:00")]).has("uncovered")
   expect planned(area, [visitor, flight("BA", "06:00-08:00", 10, 5)])[0] == "uncovered"
 }
+
+test "an early flight merges so that a later one isn't left uncovered" {
+  flights = [flight("BA", "05:00-09:00", 50, 20, 5), flight("U2", "06:00-07:00")]
+  lines = planned(List.filled(3, chute()), flights)
+  expect lines[0].contains("priority_with_local") and lines[1].starts_with("06:00 separate")
+}
+
+test "flights move aside to make a run of neighbors" {
+  flights = [flight("BA", "05:00-09:00"), flight("U2", "06:00-08:00", 150)]
+  expect planned([chute(row: "A"), chute(row: "A"), chute(row: "B")], flights)
+    == ["05:00 separate 2..3", "06:00 separate 0..2"]
+}
+
+test "an airline takes its chutes back from a borrower to cover its own flights" {
+  area = [chute(leased_to: "BA"), chute(leased_to: "BA")]
+  flights = [flight("U2", "04:00-08:00"), flight("BA", "05:00-07:00"), flight("BA", "06:00-08:00")]
+  expect planned(area, flights).map(line => line == "uncovered") == [true, false, false]
+}
+
+// Returns how many of the lines for BA's flights, and for U2's, have this word.
+fn shares(chute_count: Size, counts: (Size, Size), word: Str) -> (Int, Int) {
+  flights = List.filled(counts.0, flight("BA", "05:00-07:00", 50, 0, 5))
+    + List.filled(counts.1, flight("U2", "05:01-07:00", 50, 0, 5))
+  lines = planned(List.filled(chute_count, chute()), flights)
+  (
+    lines[..counts.0].count(line => line.contains(word)),
+    lines[counts.0..].count(line => line.contains(word)),
+  )
+}
+
+test "merges fall on airlines in proportion to their flights" {
+  expect shares(12, (4, 4), "priority_with_local") == (2, 2)
+  expect shares(18, (8, 4), "priority_with_local") == (4, 2)
+}
+
+test "so do uncovered flights" {
+  expect shares(4, (4, 4), "uncovered") == (2, 2)
+  expect shares(9, (8, 4), "uncovered") == (2, 1)
+}

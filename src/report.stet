@@ -48,7 +48,7 @@ pub fn Report.of(plan: Plan) -> Report {
     if departure.assignment is some(given) {
       flights.push(covered(plan.chutes, flight, given))
     } else {
-      bags = flight.bags.sum(arrival => arrival.count)
+      bags = flight.total_bags()
       uncovered.push(Uncovered {
         flight: flight.id,
         opens: flight.opens,

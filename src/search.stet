@@ -1,39 +1,129 @@
-// Looks for a good plan.
+// Looks for a good plan. It places every flight once, and then keeps taking a few flights off the
+// board and placing them again, undoing any attempt that makes the score worse. The board keeps the
+// rules after every attempt.
+import random { Rng }
 import ./airport { Airport }
-import ./board { Board }
-import ./departure { Assignment }
-import ./placement
+import ./board { Board, positions }
+import ./departure { Assignment, Merge }
+import ./placement { Leaning }
 
-// Returns an assignment for each flight, or none for one that's left uncovered.
-pub fn propose(airport: Airport) -> List<Assignment?> {
-  var flights: List<Size> = List.filled_by(airport.flights.size, at => at)
-  flights.sort_by(at => airport.flights[at].opens)
-  var board = Board(airport)
-  settle(edit board, flights)
+// Returns an assignment for each flight, or none for one that's left uncovered. `effort` is how
+// many attempts each flight that has given something up gets.
+pub fn propose(airport: Airport, effort: Size) -> List<Assignment?> {
+  flights = positions(0, airport.flights.size).sorted_by(at => airport.flights[at].opens)
+  var board = first_draft(airport, flights, 0)
+  packed = first_draft(airport, flights, Merge.all.size)
+  if packed.ledger.score() < board.ledger.score() { board = packed }
+
+  var rng = random.new(0)  // The same airport always gets the same plan.
+  for _ in 0..effort {
+    if airport.chutes.is_empty() or flights.all(flight => board.points(flight) == 0) { break }
+    for flight in flights {
+      if board.points(flight) > 0 { attempt(edit board, flight, edit rng) }
+    }
+  }
+
+  settle(edit board, flights, 0)
   board.assignments
+}
+
+// With few chutes to spare, more flights are covered if all of them start out merged.
+fn first_draft(airport: Airport, flights: [Size], skipped_merges: Size) -> Board {
+  var board = Board(airport)
+  for flight in flights { place(edit board, flight, Leaning { skipped_merges }) }
+  settle(edit board, flights, 0)
+  board
+}
+
+fn place(edit board: Board, flight: Size, leaning: Leaning) {
+  if placement.best_for(board, flight, leaning) is some(given) { board.assign(flight, given) }
 }
 
 // Improves these flights until none can do better by itself. It takes several rounds, since one
 // that gets home may free its airline's other chutes for lending.
-fn settle(edit board: Board, flights: [Size]) {
+fn settle(edit board: Board, flights: [Size], near: Size) {
   loop {
-    var has_changed = false
-    for flight in flights {
-      if improve(edit board, flight) { has_changed = true }
+    var waiting = copy flights, has_changed = false
+    while waiting.find_min_by(flight => turn(board, flight)) is some(next) {
+      if improve(edit board, waiting.remove(next), near) { has_changed = true }
     }
 
     if not has_changed { return }
   }
 }
 
+// Uncovered flights go first, and then those of the airline that has given up most.
+fn turn(board: Board, flight: Size) -> (Bool, F64) {
+  (board.assignments[flight] is not none, -board.ledger.burden(board.airlines[flight]))
+}
+
 // Moves a flight to a better place, and returns whether there was one.
-fn improve(edit board: Board, flight: Size) -> Bool {
+fn improve(edit board: Board, flight: Size, near: Size) -> Bool {
   // It has all that it wants, and loans may depend on its staying there.
   if board.is_home[flight] { return false }
 
   held = board.release(flight)
-  offered = placement.best_for(board, flight)
+  offered = placement.best_for(board, flight, Leaning { near })
   is_better = placement.is_better(board, flight, offered, held)
   if (if is_better { offered } else { held }) is some(given) { board.assign(flight, given) }
   is_better
+}
+
+// Clears a stretch of chutes for a flight, and places it and those that were there again.
+fn attempt(edit board: Board, flight: Size, edit rng: Rng) {
+  stretch = choose_stretch(board, flight, edit rng)
+  var moved = choose_flights(board, flight, stretch, edit rng)
+  score_before = board.ledger.score()
+  held = moved.map(one => (one, board.release(one)))
+
+  rng.shuffle(edit moved)
+  if rng.chance(0.5) { moved.sort_by(one => board.airport.flights[one].opens) }
+  near = stretch[if rng.chance(0.5) { 0 } else { stretch.size - 1 }]
+  merging = rng.float()
+  for one in moved {
+    skipped_merges = if rng.chance(merging) { rng.between(1, Merge.all.size) } else { 0 }
+    place(edit board, one, Leaning { skipped_merges, near })
+  }
+
+  settle(edit board, moved, near)
+
+  // An equal score is kept, since a different plan may open the way to a better one.
+  if board.ledger.score() <= score_before { return }
+  for one in moved { _ = board.release(one) }
+  for (one, assignment) in held {
+    if assignment is some(given) { board.assign(one, given) }
+  }
+}
+
+// Returns a few more chutes than the flight's bags would fill, often around those that it has.
+fn choose_stretch(board: Board, flight: Size, edit rng: Rng) -> List<Size> {
+  chutes = board.airport.chutes
+  var first = rng.below(chutes.size)
+  if board.assignments[flight] is some(given) and rng.chance(0.3) { first = given.first_chute }
+
+  var end = first + 1, left = board.airport.flights[flight].total_bags() - chutes[first].max_bags
+  while left > 0 and end < board.row_ends[first] {
+    left -= chutes[end].max_bags
+    end += 1
+  }
+
+  positions(max(0, first - rng.below(3)), min(chutes.size, end + rng.below(3)))
+}
+
+// Returns the flight, those in its way on the stretch, and any whose loans depend on them.
+fn choose_flights(board: Board, flight: Size, stretch: [Size], edit rng: Rng) -> List<Size> {
+  wanted = board.airport.flights[flight]
+  var chosen = Set.of([flight])
+  chosen.extend(board.users(stretch, wanted.opens, wanted.closes))
+
+  // What's in the way may be elsewhere: a flight that fills the store, or one that blocks the place
+  // where a neighbor could go.
+  if rng.chance(0.5) {
+    other = board.airport.flights[rng.choice(chosen.keys()) else panic("the flight is there")]
+    chosen.extend(board.users([rng.below(board.owners.size)], other.opens, other.closes))
+  }
+
+  // A borrower isn't at home, so no loans depend on it in turn.
+  for one in chosen.keys() { chosen.extend(board.dependents(one)) }
+  chosen.keys()
 }
