@@ -1,0 +1,121 @@
+// These compare the search with a slow model that tries everything, on small crowded airports.
+import ./airport { Airline, Arrival, Category, Chute, Flight }
+import ./clock { Minute }
+import ./departure { Load }
+import ./plan { Plan }
+
+const airlines: List<Airline> = ["AA", "BB", "CC"]
+
+fn small_airport(seed: Int, chute_count: Size, flight_count: Size) -> Airport {
+  var rng = random.new(seed)
+  var chutes = List<Chute>(), flights = List<Flight>()
+  for at in 0..chute_count {
+    chutes.push(Chute {
+      id: "{at}",
+      row: if at < 3 { "A" } else { "B" },
+      max_flights: rng.between(1, 3),
+      max_bags: rng.between(2, 8),
+      leased_to: if rng.chance(0.4) { airlines[rng.below(2)] } else { none },
+    })
+  }
+
+  for at in 0..flight_count {
+    opens = rng.between(-2, 4)
+    closes = opens + rng.between(1, 5)
+    var bags = List<Arrival>()
+    for _ in 0..rng.below(5) {
+      minute = Minute(rng.between(opens - 2, closes))
+      bags.push(Arrival { at: minute, category: Category.all[rng.below(3)], count: rng.below(4) })
+    }
+
+    flights.push(Flight {
+      id: "{at}",
+      airline: airlines[rng.below(3)],
+      opens: Minute(opens),
+      closes: Minute(closes),
+      latest_opening: Minute(rng.between(opens, closes - 1)),
+      keep_apart: if rng.chance(0.3) { [Category.all[rng.below(3)]] } else { [] },
+      bags,
+    })
+  }
+
+  Airport { early_store: rng.below(12), chutes, flights }
+}
+
+fn is_allowed(airport: Airport, assignments: [Assignment?]) -> Bool {
+  _ = Plan.checked(airport, assignments) catch _ { return false }
+  true
+}
+
+type Count = Size where it <= 12
+
+test "the search keeps the rules" (seed: Int, chutes: Count, flights: Count) {
+  airport = small_airport(seed, chutes, flights)
+  expect is_allowed(airport, propose(airport, 3))
+}
+
+test "the search keeps the rules, whatever the times and sizes" (airport: Airport) {
+  expect is_allowed(airport, propose(airport, 1))
+}
+
+test "the same airport gets the same plan, and effort never covers fewer flights" (seed: Int) {
+  airport = small_airport(seed, 4, 8)
+  expect propose(airport, 2) == propose(airport, 2)
+  expect propose(airport, 2).count(one => one is none)
+    <= propose(airport, 0).count(one => one is none)
+}
+
+// Returns every way to deal out the bags, in this order, so that each of the chutes gets some.
+fn dealings(bags: [Category], width: Int) -> List<List<Load>> {
+  var found = List<List<Load>>(), load = Load {}
+  if bags.is_empty() {
+    return if width == 0 { [[]] } else { [] }
+  }
+
+  if width == 0 { return [] }
+  for at, category in bags {
+    load.of(category) += 1
+    for rest in dealings(bags[at + 1..], width - 1) { found.push([load] + rest) }
+  }
+
+  found
+}
+
+// Returns the loads of every run of up to three chutes that keeps each category together.
+fn all_loads(flight: Flight) -> List<List<Load>> {
+  var found = Set<List<Load>>()
+  for order in [[0, 1, 2], [0, 2, 1], [1, 0, 2], [1, 2, 0], [2, 0, 1], [2, 1, 0]] {
+    bags = order.flat_map(at => List.filled(flight.expected(Category.all[at]), Category.all[at]))
+    if bags.is_empty() { found.add([Load {}]) }
+    for width in 1..=3 { found.extend(dealings(bags, width)) }
+  }
+
+  found.keys()
+}
+
+// The costs are those that README.md gives.
+fn model_points(flight: Flight, opens: Minute, merge: Merge) -> Int {
+  Int(opens - flight.opens) + [0, 20, 30, 40, 50][Int(merge)]
+}
+
+test "no flight gives up more than it must, with the others where they are" (seed: Int) {
+  airport = small_airport(seed, 4, 5)
+  var assignments = propose(airport, 1)
+  for at, flight in airport.flights {
+    held = copy assignments[at]
+    limit = held.map(given => model_points(flight, given.opens, given.merge)) else Int.max_value()
+    for opens in flight.opens..flight.closes {
+      for merge in Merge.all {
+        if model_points(flight, opens, merge) >= limit { continue }
+        for loads in all_loads(flight) {
+          for first_chute in 0..4 {
+            assignments[at] = Assignment { opens, merge, first_chute, loads }
+            expect not is_allowed(airport, assignments)
+          }
+        }
+      }
+    }
+
+    assignments[at] = held
+  }
+}
