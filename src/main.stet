@@ -12,7 +12,7 @@ import ./report { Report }
 data Options {
   file: cli.FileOrDash?,                  // the airport, as JSON; standard input if it's left out
   json: Bool,                             // print the plan as JSON
-  effort: Size = planner.default_effort,  // attempts to help each flight that gave something up
+  effort: Size = planner.default_effort,  // rounds of searching for a better plan
 }
 
 Options is cli.Cli { file as "FILE" }

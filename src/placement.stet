@@ -78,6 +78,12 @@ fn rank(board: Board, flight: Size, given: Assignment) -> (Int, Footprint) {
   (points, footprint(board, flight, given.first_chute, given.loads.size))
 }
 
+// Less is better, field by field. Taking the least room that will do keeps large chutes for large
+// flights.
+data Candidate { footprint: Footprint, room: Int, distance: Int, first_chute: Size, layout: Size }
+
+Candidate is Ordered
+
 fn best_run(
   board: Board,
   flight: Size,
@@ -86,18 +92,25 @@ fn best_run(
   near: Size,
 ) -> Assignment? {
   rooms = board.rooms(flight, opens)
-  var best: (Footprint, Int, Size, Size)? = none
+  var best: Candidate? = none
   for first_chute, room in rooms {
     if room is none { continue }
     for at, layout in arrangement.layouts {
       width = layout.width(rooms[first_chute..board.row_ends[first_chute]]) else continue
-      candidate =
-        (footprint(board, flight, first_chute, width), (first_chute - near).abs(), first_chute, at)
-      if best is none or candidate < (best else candidate) { best = candidate }
+      candidate = Candidate {
+        footprint: footprint(board, flight, first_chute, width),
+        room: rooms[first_chute..first_chute + width].sum(one => one else panic("the run is free")),
+        distance: (first_chute - near).abs(),
+        first_chute,
+        layout: at,
+      }
+
+      if best is some(leader) and leader <= candidate { continue }
+      best = candidate
     }
   }
 
-  (_, _, first_chute, at) = try best
-  loads = arrangement.layouts[at].loads(rooms[first_chute..])
-  Assignment { opens, merge: arrangement.merge, first_chute, loads }
+  chosen = try best
+  loads = arrangement.layouts[chosen.layout].loads(rooms[chosen.first_chute..])
+  Assignment { opens, merge: arrangement.merge, first_chute: chosen.first_chute, loads }
 }

@@ -5,26 +5,63 @@ import random { Rng }
 import ./airport { Airport }
 import ./board { Board, positions }
 import ./departure { Assignment, Merge }
+import ./fairness { Score }
 import ./placement { Leaning }
 
-// Returns an assignment for each flight, or none for one that's left uncovered. `effort` is how
-// many attempts each flight that has given something up gets.
+// Returns an assignment for each flight, or none for one that's left uncovered. `effort` is the
+// number of rounds, each of which tries to help every flight that has given something up.
 pub fn propose(airport: Airport, effort: Size) -> List<Assignment?> {
   flights = positions(0, airport.flights.size).sorted_by(at => airport.flights[at].opens)
   var board = first_draft(airport, flights, 0)
   packed = first_draft(airport, flights, Merge.all.size)
   if packed.ledger.score() < board.ledger.score() { board = packed }
 
+  if airport.chutes.is_empty() { return board.assignments }
+
   var rng = random.new(0)  // The same airport always gets the same plan.
-  for _ in 0..effort {
-    if airport.chutes.is_empty() or flights.all(flight => board.points(flight) == 0) { break }
-    for flight in flights {
-      if board.points(flight) > 0 { attempt(edit board, flight, edit rng) }
+  var fuller = copy board
+  pursue(edit fuller, :coverage, flights, effort, edit rng)
+  if fuller.ledger.score() < board.ledger.score() { board = fuller }
+  pursue(edit board, :best_score, flights, effort, edit rng)
+  board.assignments
+}
+
+// While it's after coverage, the search merges all that it can and ignores the points, which lets
+// it move far more freely. Uncovered flights are few and matter most, so they get more attempts.
+table Goal   | attempts: Int {
+  coverage   | 3
+  best_score | 1
+}
+
+// When only a few flights need help, there's time to try harder for each.
+const least_attempts_per_round = 60
+
+fn pursue(edit board: Board, goal: Goal, flights: [Size], rounds: Size, edit rng: Rng) {
+  for _ in 0..rounds {
+    needy = flights.filter(flight => needs_help(board, goal, flight))
+    if needy.is_empty() { break }
+    for flight in needy {
+      for _ in 0..max(goal.attempts, least_attempts_per_round / needy.size) {
+        if needs_help(board, goal, flight) { attempt(edit board, goal, flight, edit rng) }
+      }
     }
   }
 
   settle(edit board, flights, 0)
-  board.assignments
+}
+
+fn needs_help(board: Board, goal: Goal, flight: Size) -> Bool {
+  match goal {
+    :coverage => board.assignments[flight] is none
+    :best_score => board.points(flight) > 0
+  }
+}
+
+fn score(board: Board, goal: Goal) -> Score {
+  match goal {
+    :coverage => Score { ..board.ledger.score(), strain: 0 }
+    :best_score => board.ledger.score()
+  }
 }
 
 // With few chutes to spare, more flights are covered if all of them start out merged.
@@ -70,25 +107,33 @@ fn improve(edit board: Board, flight: Size, near: Size) -> Bool {
 }
 
 // Clears a stretch of chutes for a flight, and places it and those that were there again.
-fn attempt(edit board: Board, flight: Size, edit rng: Rng) {
+fn attempt(edit board: Board, goal: Goal, flight: Size, edit rng: Rng) {
   stretch = choose_stretch(board, flight, edit rng)
   var moved = choose_flights(board, flight, stretch, edit rng)
-  score_before = board.ledger.score()
-  held = moved.map(one => (one, board.release(one)))
-
   rng.shuffle(edit moved)
   if rng.chance(0.5) { moved.sort_by(one => board.airport.flights[one].opens) }
+
+  // Sometimes those that are at home go back first and unmerged, so that their airlines can lend.
+  returning = if rng.chance(0.5) { moved.filter(one => board.is_home[one]) } else { [] }
+  score_before = score(board, goal)
+  held = moved.map(one => (one, board.release(one)))
+
   near = stretch[if rng.chance(0.5) { 0 } else { stretch.size - 1 }]
+  for one in returning { place(edit board, one, Leaning { near }) }
   merging = rng.float()
-  for one in moved {
-    skipped_merges = if rng.chance(merging) { rng.between(1, Merge.all.size) } else { 0 }
+  for one in moved.filter(one => not returning.has(one)) {
+    skipped_merges = match goal {
+      :coverage => Merge.all.size
+      :best_score => if rng.chance(merging) { rng.between(1, Merge.all.size) } else { 0 }
+    }
+
     place(edit board, one, Leaning { skipped_merges, near })
   }
 
-  settle(edit board, moved, near)
+  if goal is :best_score { settle(edit board, moved, near) }
 
   // An equal score is kept, since a different plan may open the way to a better one.
-  if board.ledger.score() <= score_before { return }
+  if score(board, goal) <= score_before { return }
   for one in moved { _ = board.release(one) }
   for (one, assignment) in held {
     if assignment is some(given) { board.assign(one, given) }
@@ -115,6 +160,14 @@ fn choose_flights(board: Board, flight: Size, stretch: [Size], edit rng: Rng) ->
   wanted = board.airport.flights[flight]
   var chosen = Set.of([flight])
   chosen.extend(board.users(stretch, wanted.opens, wanted.closes))
+
+  // Making room may start a chain of moves, so the flights just before and after may join in.
+  while rng.chance(0.4) {
+    for one in chosen.keys() {
+      other = board.airport.flights[one]
+      chosen.extend(board.users(stretch, other.opens, other.closes))
+    }
+  }
 
   // What's in the way may be elsewhere: a flight that fills the store, or one that blocks the place
   // where a neighbor could go.

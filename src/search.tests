@@ -119,3 +119,31 @@ test "no flight gives up more than it must, with the others where they are" (see
     assignments[at] = held
   }
 }
+
+// Each chute is given a day of flights that it could serve by itself, if they merged everything.
+fn airport_with_just_enough(seed: Int) -> Airport {
+  var rng = random.new(seed)
+  var chutes = List<Chute>(), flights = List<Flight>()
+  for at in 0..8 {
+    size = 60 + 30 * rng.below(3)
+    chutes.push(Chute { id: "{at}", max_bags: size })
+    var opens = Minute(300 + rng.below(60))
+    for _ in 0..4 {
+      closes = opens + Minute(rng.between(90, 150))
+      bags: List<Arrival> = [
+        Arrival { at: opens, count: size - 10 - rng.below(40) },
+        Arrival { at: opens, category: :transfer, count: 10 },
+      ]
+      flights.push(Flight { id: "", airline: airlines[rng.below(3)], opens, closes, bags })
+      opens = closes + Minute(rng.below(30))
+    }
+  }
+
+  Airport { early_store: 0, chutes, flights }
+}
+
+// The default effort misses a flight or two on about one such day in nine.
+test "given time, the search covers every flight on these days with just enough chutes" {
+  set_time_limit(120s)
+  expect not propose(airport_with_just_enough(each(0..10)), 400).has(none)
+}
