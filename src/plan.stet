@@ -1,5 +1,5 @@
 // A plan that keeps the rules. There's no way to make one that doesn't.
-import ./airport { Airport, Bags, Chute }
+import ./airport { Airport, Bags, Category, Chute }
 import ./audit
 import ./clock { Minute }
 import ./departure { Assignment, Departure }
@@ -74,7 +74,7 @@ fn check_rules(airport: Airport, departures: [Departure]) fails Violation {
   }
 }
 
-// The two claims below are about harm, and are worded without the rules.
+// The claims below are about harm, and are worded without the rules.
 
 // If the store is ever too full, it would have been just as full with no delays.
 pub proof fn delays_never_cause_an_overflow(plan: Plan, minute: Minute) {
@@ -102,4 +102,14 @@ pub proof fn nobody_is_crowded_out_of_their_area(
   require plan.chutes[chute].leased_to == stranded.flight.airline
   claim other.flight.airline == stranded.flight.airline
     or not rules.is_served_by(other, chute, Int(minute))
+}
+
+// Bags that a flight wants kept apart never lie in a chute with its other bags.
+pub proof fn kept_apart_means_alone(plan: Plan, departure: Departure, category: Category) {
+  require plan.departures.has(departure), departure.flight.keep_apart.has(category)
+  claim if departure.assignment is some(given) {
+    every load in given.loads {
+      load.of(category) == 0 or load.of(category) == load.local + load.transfer + load.priority
+    }
+  }
 }
