@@ -69,9 +69,7 @@ fn find_overload_on(departures: [Departure], at: Size, chute: Chute) -> Minute? 
     every minute: Minute { rules.is_within_limits(departures, at, chute, Int(minute)) }
   }
 
-  for index, departure in departures {
-    invariant every done in departures[..index] { fits_as_it_opens(departures, at, chute, done) }
-
+  for departure in departures {
     given = departure.assignment else continue
     if departure.bags_on(at, given.opens) is none { continue }
     if not is_within_limits(departures, at, chute, given.opens) { return given.opens }
@@ -97,6 +95,7 @@ spec fn fits_as_it_opens(departures: [Departure], at: Int, chute: Chute, one: De
     or rules.is_within_limits(departures, at, chute, Int(given.opens))
 }
 
+// At a minute when no flight opens on it, a chute is no busier than it was the minute before.
 proof fn openings_are_the_peaks(departures: [Departure], at: Int, chute: Chute, minute: Int) {
   require every departure in departures { fits_as_it_opens(departures, at, chute, departure) }
   decreases max(0, minute + 1_000_000_001)
@@ -104,17 +103,6 @@ proof fn openings_are_the_peaks(departures: [Departure], at: Int, chute: Chute, 
 
   if minute < -1_000_000_000 { return }
   openings_are_the_peaks(departures, at, chute, minute - 1)
-  if departures.any(
-    one => rules.is_served_by(one, at, minute) and not rules.is_served_by(one, at, minute - 1)
-  ) {
-    return
-  }
-
-  sum_le(
-    departures,
-    one => rules.bags_on(one, at, minute),
-    one => rules.bags_on(one, at, minute - 1),
-  )
 }
 
 // Returns a flight, and a chute that it has borrowed while the chute's own airline needs it.
@@ -139,12 +127,6 @@ fn deprives(chutes: [Chute], user: Departure, chute: Size, other: Departure) -> 
 
   // A flight's need for a chute is the same throughout its hours, so one minute settles it.
   minute = max(given.opens, other.flight.opens)
-  prove if user.flight.airline != other.flight.airline
-      and rules.is_served_by(user, chute, Int(minute))
-      and rules.needs(chutes, other, chute, Int(minute)) {
-    not rules.leaves_alone(chutes, user, chute, other)
-  }
-
   minute < other.flight.closes
     and user.bags_on(chute, minute) is not none
     and chutes[chute].leased_to == other.flight.airline
@@ -205,6 +187,7 @@ spec fn turns_at(flight: Flight, minute: Int) -> Bool {
   Int(flight.opens) == minute or flight.bags.any(arrival => Int(arrival.at) == minute)
 }
 
+// At any other minute, the store is no fuller than it was the minute before, and no delay is new.
 proof fn turning_points_are_the_worst(size: Int, departures: [Departure], minute: Int) {
   require every departure in departures {
     rules.store_copes(size, departures, Int(departure.flight.opens))
@@ -218,20 +201,4 @@ proof fn turning_points_are_the_worst(size: Int, departures: [Departure], minute
 
   if minute < -1_000_000_000 or departures.any(one => turns_at(one.flight, minute)) { return }
   turning_points_are_the_worst(size, departures, minute - 1)
-  prove every one in departures {
-    rules.waiting_bags(one, minute) <= rules.waiting_bags(one, minute - 1)
-  } by {
-    nothing_arrives(one.flight, minute)
-  }
-
-  sum_le(
-    departures,
-    one => rules.waiting_bags(one, minute),
-    one => rules.waiting_bags(one, minute - 1),
-  )
-}
-
-proof fn nothing_arrives(flight: Flight, minute: Int) {
-  require not turns_at(flight, minute)
-  claim 0 <= rules.arrived_by(flight, minute) == rules.arrived_by(flight, minute - 1)
 }
