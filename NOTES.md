@@ -19,3 +19,15 @@
    flight is listed as uncovered.
 5. Bags of different categories share a chute only if the plan says so and the flight permits it.
 6. A flight's chutes open no earlier than usual and no later than it can bear, and close on time.
+
+## Other rules
+- A chute can open for one flight in the minute that it closes for another, with no changeover time.
+- A bag that arrives in the minute that its chutes open goes straight to them, and not to the store.
+- A flight that expects no bags still gets one chute.
+- Only a flight's own categories are merged. Flights that share a chute may be of any categories, and
+  of different airlines unless one of them leases it, whatever their `keep_apart` says.
+- Each category lies on one unbroken stretch of a flight's chutes, and fills a chute before the next.
+- Of places that cost the same points, a flight takes its airline's chutes first, then common ones, and
+  borrowed ones last. It may share a chute while another stands empty.
+- A file is refused if it has an unknown field, two chutes or two flights with one id, a row whose
+  chutes aren't listed together, or bags that arrive after their flight closes.
