@@ -6,8 +6,19 @@ import ./rules
 
 pub type Flaw = wrong_opening | not_neighbors | bags_misplaced | merge_not_permitted
 
+pub spec fn has_flaw(chutes: [Chute], departure: Departure, flaw: Flaw) -> Bool {
+  given = departure.assignment else return false
+  match flaw {
+    :wrong_opening => not rules.opens_in_time(departure.flight, given)
+    :not_neighbors => not rules.has_neighboring_chutes(chutes, given)
+    :bags_misplaced => not rules.places_every_bag(departure.flight, given)
+    :merge_not_permitted => not rules.merges_as_permitted(departure.flight, given)
+  }
+}
+
 pub fn find_flaw(chutes: [Chute], departure: Departure) -> Flaw? {
   claim (result is none) == rules.is_sound(chutes, departure)
+  claim if result is some(flaw) { has_flaw(chutes, departure, flaw) }
 
   given = try departure.assignment
   flight = departure.flight
@@ -51,6 +62,9 @@ fn is_within(load: Load, merge: Merge) -> Bool {
 // Returns a chute that's over one of its limits, and a minute when it is.
 pub fn find_overload(chutes: [Chute], departures: [Departure]) -> (Size, Minute)? {
   claim (result is none) == rules.keeps_chute_limits(chutes, departures)
+  claim if result is some((at, minute)) {
+    at < chutes.size and not rules.is_within_limits(departures, at, chutes[at], Int(minute))
+  }
 
   for at, chute in chutes {
     if find_overload_on(departures, at, chute) is some(minute) { return (at, minute) }
@@ -108,6 +122,11 @@ proof fn openings_are_the_peaks(departures: [Departure], at: Int, chute: Chute, 
 // Returns a flight, and a chute that it has borrowed while the chute's own airline needs it.
 pub fn find_wrongful_loan(chutes: [Chute], departures: [Departure]) -> (Size, Size)? {
   claim (result is none) == rules.respects_leases(chutes, departures)
+  claim if result is some((user, chute)) {
+    user < departures.size and any other in departures {
+      not rules.leaves_alone(chutes, departures[user], chute, other)
+    }
+  }
 
   for index, user in departures {
     given = user.assignment else continue
@@ -138,6 +157,7 @@ fn deprives(chutes: [Chute], user: Departure, chute: Size, other: Departure) -> 
 // Returns a minute when a flight is being delayed, although the store is over its size.
 pub fn find_overfilling_delay(size: Bags, departures: [Departure]) -> Minute? {
   claim (result is none) == rules.store_holds_delays(size, departures)
+  claim if result is some(minute) { not rules.store_copes(size, departures, Int(minute)) }
 
   minutes = turning_points(departures)
   for minute in minutes {

@@ -1,5 +1,5 @@
 // A plan that keeps the rules. There's no way to make one that doesn't.
-import ./airport { Airport, Bags, Category, Chute }
+import ./airport { Airport, Bags, Category, Chute, Flight }
 import ./audit
 import ./clock { Minute }
 import ./departure { Assignment, Departure }
@@ -27,6 +27,19 @@ pub type Violation =
   | lent_while_needed(borrower: Size, chute: Size)
   | store_overfilled(at: Minute)
 
+// Says whether the rule that a violation names is broken at the place that it names.
+pub spec fn is_real(violation: Violation, airport: Airport, departures: [Departure]) -> Bool {
+  chutes = airport.chutes
+  match violation {
+    :flawed(at, flaw) => at < departures.size and audit.has_flaw(chutes, departures[at], flaw)
+    :chute_overloaded(at, minute) =>
+      at < chutes.size and not rules.is_within_limits(departures, at, chutes[at], Int(minute))
+    :lent_while_needed(at, chute) => at < departures.size
+      and any other in departures { not rules.leaves_alone(chutes, departures[at], chute, other) }
+    :store_overfilled(minute) => not rules.store_copes(airport.early_store, departures, Int(minute))
+  }
+}
+
 // Takes an assignment for each flight, from the planner or from a person, and none for a flight
 // that's uncovered.
 pub fn Plan.checked(airport: Airport, assignments: [Assignment?]) -> Plan fails Violation {
@@ -40,22 +53,27 @@ pub fn Plan.checked(airport: Airport, assignments: [Assignment?]) -> Plan fails 
       and result.departures.map(departure => departure.assignment) == assignments
   }
 
-  departures = List.filled_by(assignments.size, at => Departure {
-    flight: airport.flights[at],
-    assignment: assignments[at],
-  })
+  // A plan is refused if it breaks a rule, and for no other reason.
+  spec proposed = pair_up(airport.flights, assignments)
+  claim succeeds == rules.are_all_kept(airport, proposed)
+  claim if fails violation { is_real(violation, airport, proposed) }
 
+  departures = pair_up(airport.flights, assignments)
   check_rules(airport, departures)
   Plan { chutes: airport.chutes, early_store: airport.early_store, departures }
 }
 
+fn pair_up(flights: [Flight], assignments: [Assignment?]) -> List<Departure> {
+  require assignments.size == flights.size
+  claim result.map(departure => departure.flight) == flights
+  claim result.map(departure => departure.assignment) == assignments
+
+  List.filled_by(flights.size, at => Departure { flight: flights[at], assignment: assignments[at] })
+}
+
 fn check_rules(airport: Airport, departures: [Departure]) fails Violation {
-  // A plan is refused if it breaks a rule, and for no other reason.
-  claim succeeds
-    == ((every departure in departures { rules.is_sound(airport.chutes, departure) })
-      and rules.keeps_chute_limits(airport.chutes, departures)
-      and rules.respects_leases(airport.chutes, departures)
-      and rules.store_holds_delays(airport.early_store, departures))
+  claim succeeds == rules.are_all_kept(airport, departures)
+  claim if fails violation { is_real(violation, airport, departures) }
 
   for at, departure in departures {
     if audit.find_flaw(airport.chutes, departure) is some(flaw) { fail :flawed(at, flaw) }

@@ -1,6 +1,6 @@
 // The rules of NOTES.md, as claims state them. None of this runs: audit.stet has the code that's
 // proved to agree with it.
-import ./airport { Category, Chute, Flight }
+import ./airport { Airport, Category, Chute, Flight }
 import ./clock { Minute }
 import ./departure { Assignment, Departure, Load, Merge }
 
@@ -129,4 +129,11 @@ pub spec fn store_copes(size: Int, departures: [Departure], minute: Int) -> Bool
 // Rule 3.
 pub spec fn store_holds_delays(size: Int, departures: [Departure]) -> Bool {
   every minute: Minute { store_copes(size, departures, Int(minute)) }
+}
+
+pub spec fn are_all_kept(airport: Airport, departures: [Departure]) -> Bool {
+  (every departure in departures { is_sound(airport.chutes, departure) })
+    and keeps_chute_limits(airport.chutes, departures)
+    and respects_leases(airport.chutes, departures)
+    and store_holds_delays(airport.early_store, departures)
 }
