@@ -29,5 +29,6 @@
 - Each category lies on one unbroken stretch of a flight's chutes, and fills a chute before the next.
 - Of places that cost the same points, a flight takes its airline's chutes first, then common ones, and
   borrowed ones last. It may share a chute while another stands empty.
-- A file is refused if it has an unknown field, two chutes or two flights with one id, a row whose
-  chutes aren't listed together, or bags that arrive after their flight closes.
+- An airport, from a file or from code, is refused if it has two chutes or two flights with one id, a
+  row whose chutes aren't listed together, or bags that arrive after their flight closes. So is a file
+  with an unknown field.

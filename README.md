@@ -72,7 +72,10 @@ fn uncovered_flights(source: [u8]) -> List<Text> {
 }
 ```
 
-An `Airport` can also be built as a record, and `plan.departures` has each flight's assignment.
+To build an `Airport` in code, call `Airport.checked(early_store, chutes, flights)`, which fails if an id
+is repeated or a row is split. A record with such a mistake panics as it's built or edited.
+
+`plan.departures` has each flight's assignment.
 `Plan.checked(airport, assignments)` takes assignments that a person has edited, and returns a `Plan`
 or fails with the rule that they break.
 

@@ -39,7 +39,10 @@ pub data Flight {
     "must have its latest_opening at or after opens, and before closes",
     bags.all(arrival => arrival.at <= closes), "expects bags after it closes"
 
+// Handlers go by these names, so one that stood for two things would send them to the wrong place.
 pub data Airport { early_store: Bags, chutes: List<Chute>, flights: List<Flight> }
+  where name_clash(chutes, flights) is none,
+    "must have its own id for each chute and flight, and list each row's chutes together"
 
 pub Airport is Json
 
@@ -71,30 +74,84 @@ pub fn Flight.is_due_during(self, from: Minute, until: Minute) -> Bool {
 
 pub data BadInput { message: Text }
 
-// Besides what the types refuse, this refuses names that would send a handler to the wrong place.
+// Building an Airport as a record panics if its names clash. This fails instead, and says which.
+pub fn Airport.checked(
+  early_store: Bags,
+  take chutes: List<Chute>,
+  take flights: List<Flight>,
+) -> Airport fails BadInput {
+  claim succeeds == has_clear_names(old chutes, old flights)
+  claim if succeeds {
+    result.early_store == early_store
+      and result.chutes == old chutes
+      and result.flights == old flights
+  }
+
+  if name_clash(chutes, flights) is some(message) { fail BadInput { message } }
+  Airport { early_store, chutes, flights }
+}
+
+// What a file holds, before its names have been checked.
+data Listing is Json { early_store: Bags, chutes: List<Chute>, flights: List<Flight> }
+
 pub fn Airport.read(source: [u8]) -> Airport fails BadInput {
-  airport = json.decode_strict<Airport>(source) catch e { fail BadInput { message: "{e}" } }
-  if first_repeat(airport.chutes.map(chute => chute.id)) is some(id) {
-    fail BadInput { message: "two chutes are named {id}" }
+  listing = json.decode_strict<Listing>(source) catch e { fail BadInput { message: "{e}" } }
+  Airport.checked(listing.early_store, listing.chutes, listing.flights)
+}
+
+pub spec fn has_clear_names(chutes: [Chute], flights: [Flight]) -> Bool {
+  are_different(chutes.map(chute => chute.id))
+    and are_different(flights.map(flight => flight.id))
+    and has_whole_rows(chutes)
+}
+
+pub spec fn are_different(names: [Text]) -> Bool {
+  every later in 0..names.size {
+    every earlier in 0..later { names[earlier] != names[later] }
+  }
+}
+
+// A chute that isn't the first of its row comes straight after another in that row.
+pub spec fn has_whole_rows(chutes: [Chute]) -> Bool {
+  every later in 0..chutes.size {
+    every earlier in 0..later {
+      if chutes[earlier].row == chutes[later].row { chutes[later - 1].row == chutes[later].row }
+    }
+  }
+}
+
+pub proof fn names_are_always_clear(airport: Airport) {
+  claim has_clear_names(airport.chutes, airport.flights)
+}
+
+fn name_clash(chutes: [Chute], flights: [Flight]) -> Text? {
+  claim (result is none) == has_clear_names(chutes, flights)
+
+  if first_repeat(chutes.map(chute => chute.id)) is some(id) { return "two chutes are named {id}" }
+  if first_repeat(flights.map(flight => flight.id)) is some(id) {
+    return "two flights are named {id}"
   }
 
-  if first_repeat(airport.flights.map(flight => flight.id)) is some(id) {
-    fail BadInput { message: "two flights are named {id}" }
-  }
-
-  var rows = airport.chutes.map(chute => chute.row)
-  rows.dedup()
-  if first_repeat(rows) is some(row) {
-    fail BadInput { message: "the chutes of row \"{row}\" must be listed together" }
-  }
-
-  airport
+  first_split_row(chutes).map(row => "the chutes of row \"{row}\" must be listed together")
 }
 
 fn first_repeat(names: [Text]) -> Text? {
+  claim (result is none) == are_different(names)
+
   var seen = Set<Text>()
   for name in names {
     if not seen.add(name) { return name }
+  }
+
+  none
+}
+
+fn first_split_row(chutes: [Chute]) -> Text? {
+  claim (result is none) == has_whole_rows(chutes)
+
+  var seen = Set<Text>()
+  for at, chute in chutes {
+    if not seen.add(chute.row) and chutes[at - 1].row != chute.row { return chute.row }
   }
 
   none

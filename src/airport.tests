@@ -49,6 +49,23 @@ test "a mistake in a file is refused, with its place" {
   expect refusal("leased_to", "leased").contains("leased")
 }
 
+test "an airport that's built in code is refused as a file would be" {
+  Airport { chutes, flights, .. } = Airport.read(sample)
+  stray = Chute { id: "B1", row: "B", max_bags: 1 }
+  expect Airport.checked(50, chutes, flights) == Airport.read(sample)
+  expect Airport.checked(50, chutes + [chutes[1]], flights) fails BadInput {
+    message: "two chutes are named A2",
+  }
+
+  expect Airport.checked(50, chutes, flights + [flights[1]]) fails BadInput {
+    message: "two flights are named U22",
+  }
+
+  expect Airport.checked(50, [chutes[0], stray, chutes[1]], flights) fails BadInput {
+    message: `the chutes of row "A" must be listed together`,
+  }
+}
+
 test "a damaged file never causes a panic" (position: u16, new_byte: u8?) {
   var source = copy sample.bytes
   at = Int(position) % source.size

@@ -30,6 +30,11 @@ pub fn flight(
   Flight { id: airline, airline, opens, closes: time(hours[6..]), bags }
 }
 
+// The chutes are named C0, C1 and so on, and the flights F0, F1 and so on.
 pub fn airport_of(chutes: [Chute], flights: [Flight], early_store: Bags = 0) -> Airport {
-  Airport { early_store, chutes, flights }
+  Airport {
+    early_store,
+    chutes: List.filled_by(chutes.size, at => Chute { ..chutes[at], id: "C{at}" }),
+    flights: List.filled_by(flights.size, at => Flight { ..flights[at], id: "F{at}" }),
+  }
 }

@@ -1,8 +1,9 @@
 // These compare the search with a slow model that tries everything, on small crowded airports.
-import ./airport { Airline, Arrival, Category, Chute, Flight }
+import ./airport { Airline, Arrival, Bags, Category, Chute, Flight }
 import ./clock { Minute }
 import ./departure { Load }
 import ./plan { Plan }
+import ./samples { airport_of }
 
 const airlines: List<Airline> = ["AA", "BB", "CC"]
 
@@ -54,7 +55,12 @@ test "the search keeps the rules" (seed: Int, chutes: Count, flights: Count) {
   expect is_allowed(airport, propose(airport, 3))
 }
 
-test "the search keeps the rules, whatever the times and sizes" (airport: Airport) {
+test "the search keeps the rules, whatever the times and sizes" (
+  chutes: List<Chute>,
+  flights: List<Flight>,
+  early_store: Bags,
+) {
+  airport = airport_of(chutes.sorted_by(chute => chute.row[..]), flights, early_store)
   expect is_allowed(airport, propose(airport, 1))
 }
 
@@ -134,7 +140,14 @@ fn airport_with_just_enough(seed: Int) -> Airport {
         Arrival { at: opens, count: size - 10 - rng.below(40) },
         Arrival { at: opens, category: :transfer, count: 10 },
       ]
-      flights.push(Flight { id: "", airline: airlines[rng.below(3)], opens, closes, bags })
+      flights.push(Flight {
+        id: "{flights.size}",
+        airline: airlines[rng.below(3)],
+        opens,
+        closes,
+        bags,
+      })
+
       opens = closes + Minute(rng.below(30))
     }
   }
