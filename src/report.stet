@@ -2,11 +2,13 @@
 import json { Json }
 import printf
 import unicode
-import ./airport { Airline, Category, Chute, Flight }
+import ./airport { Airline, Category, Chute }
 import ./audit
 import ./clock { Minute }
-import ./departure { Assignment, Load }
+import ./departure { Departure, Load }
+import ./faithful
 import ./plan { Plan }
+import ./rules
 
 pub data Report {
   flights: List<Covered>,  // by opening time
@@ -42,25 +44,15 @@ pub data StoreUse { size: Int, peak: Int, peak_at: Minute? }
 pub Report is Json
 
 pub fn Report.of(plan: Plan) -> Report {
-  var flights = List<Covered>(), uncovered = List<Uncovered>()
-  for departure in plan.departures {
-    flight = departure.flight
-    if departure.assignment is some(given) {
-      flights.push(covered(plan.chutes, flight, given))
-    } else {
-      bags = flight.total_bags()
-      uncovered.push(Uncovered {
-        flight: flight.id,
-        opens: flight.opens,
-        closes: flight.closes,
-        bags,
-      })
-    }
-  }
+  claim faithful.lists_the_covered(result.flights, plan)
+  claim faithful.lists_the_uncovered(result.uncovered, plan)
 
-  flights.sort_by(flight => flight.opens)
-  uncovered.sort_by(flight => flight.opens)
-  Report { flights, uncovered, airlines: airline_totals(plan), store: store_use(plan) }
+  Report {
+    flights: covered_flights(plan),
+    uncovered: uncovered_flights(plan),
+    airlines: airline_totals(plan),
+    store: store_use(plan),
+  }
 }
 
 // Says whether somebody has to find another way for some of the bags.
@@ -68,7 +60,45 @@ pub fn Report.needs_attention(self) -> Bool {
   not @uncovered.is_empty() or @store.peak > @store.size
 }
 
-fn covered(chutes: [Chute], flight: Flight, given: Assignment) -> Covered {
+fn covered_flights(plan: Plan) -> List<Covered> {
+  claim faithful.lists_the_covered(result, plan)
+
+  entries = plan.departures.filter_map(departure => covered(plan.chutes, departure))
+  prove every departure in plan.departures {
+    departure.assignment is none
+      or any entry in entries { faithful.tells_of_covered(entry, plan.chutes, departure) }
+  }
+
+  entries.sorted_by(entry => entry.opens)
+}
+
+fn uncovered_flights(plan: Plan) -> List<Uncovered> {
+  claim faithful.lists_the_uncovered(result, plan)
+
+  plan.departures.filter_map(uncovered).sorted_by(entry => entry.opens)
+}
+
+fn uncovered(departure: Departure) -> Uncovered? {
+  claim (result is none) == (departure.assignment is not none)
+  claim if result is some(entry) { faithful.tells_of_uncovered(entry, departure) }
+
+  if departure.assignment is not none { return none }
+  flight = departure.flight
+  Uncovered {
+    flight: flight.id,
+    opens: flight.opens,
+    closes: flight.closes,
+    bags: flight.total_bags(),
+  }
+}
+
+fn covered(chutes: [Chute], departure: Departure) -> Covered? {
+  proved require rules.is_sound(chutes, departure)
+  claim (result is none) == (departure.assignment is none)
+  claim if result is some(entry) { faithful.tells_of_covered(entry, chutes, departure) }
+
+  given = try departure.assignment
+  flight = departure.flight
   Covered {
     flight: flight.id,
     opens: given.opens,

@@ -1,0 +1,58 @@
+// What it means for a report to say just what its plan does. None of this runs: report.stet has the
+// code that's proved to agree with it.
+import ./airport { Chute }
+import ./departure { Departure }
+import ./plan { Plan }
+import ./report { Covered, Uncovered }
+
+pub spec fn tells_of_covered(entry: Covered, chutes: [Chute], departure: Departure) -> Bool {
+  given = departure.assignment else return false
+  flight = departure.flight
+  entry.flight == flight.id
+    and entry.opens == given.opens
+    and entry.closes == flight.closes
+    and entry.delay_minutes == Int(given.opens) - Int(flight.opens)
+    and entry.may_merge == given.merge.joins
+    and entry.chutes.size == given.loads.size
+    and given.first_chute + given.loads.size <= chutes.size
+    and every offset, used in entry.chutes {
+      chute = chutes[given.first_chute + offset]
+      used.chute == chute.id
+        and used.bags == given.loads[offset]
+        and used.lent_by == if chute.leased_to == flight.airline { none } else { chute.leased_to }
+    }
+}
+
+pub spec fn tells_of_uncovered(entry: Uncovered, departure: Departure) -> Bool {
+  departure.assignment is none
+    and entry.flight == departure.flight.id
+    and entry.opens == departure.flight.opens
+    and entry.closes == departure.flight.closes
+    and entry.bags == departure.flight.bags.sum(arrival => arrival.count)
+}
+
+// Each entry is true of one of the plan's flights, each flight has an entry, and they're in order
+// of opening.
+pub spec fn lists_the_covered(entries: [Covered], plan: Plan) -> Bool {
+  entries.size == plan.departures.count(departure => departure.assignment is not none)
+    and (every at in 1..entries.size { entries[at - 1].opens <= entries[at].opens })
+    and (every entry in entries {
+      any departure in plan.departures { tells_of_covered(entry, plan.chutes, departure) }
+    })
+    and every departure in plan.departures {
+      departure.assignment is none
+        or any entry in entries { tells_of_covered(entry, plan.chutes, departure) }
+    }
+}
+
+pub spec fn lists_the_uncovered(entries: [Uncovered], plan: Plan) -> Bool {
+  entries.size == plan.departures.count(departure => departure.assignment is none)
+    and (every at in 1..entries.size { entries[at - 1].opens <= entries[at].opens })
+    and (every entry in entries {
+      any departure in plan.departures { tells_of_uncovered(entry, departure) }
+    })
+    and every departure in plan.departures {
+      departure.assignment is not none
+        or any entry in entries { tells_of_uncovered(entry, departure) }
+    }
+}
