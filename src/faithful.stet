@@ -1,9 +1,11 @@
 // What it means for a report to say just what its plan does. None of this runs: report.stet has the
 // code that's proved to agree with it.
 import ./airport { Chute }
+import ./clock { Minute }
 import ./departure { Departure }
 import ./plan { Plan }
-import ./report { Covered, Uncovered }
+import ./report { Covered, StoreUse, Uncovered }
+import ./rules
 
 pub spec fn tells_of_covered(entry: Covered, chutes: [Chute], departure: Departure) -> Bool {
   given = departure.assignment else return false
@@ -54,5 +56,29 @@ pub spec fn lists_the_uncovered(entries: [Uncovered], plan: Plan) -> Bool {
     and every departure in plan.departures {
       departure.assignment is not none
         or any entry in entries { tells_of_uncovered(entry, departure) }
+    }
+}
+
+// The peak is the most that the store ever holds, and `peak_at` is when it first holds that.
+pub spec fn tells_of_store(told: StoreUse, plan: Plan) -> Bool {
+  told.size == plan.early_store
+    and (every minute: Minute {
+      rules.bags_in_store(plan.departures, Int(minute)) <= told.peak
+    })
+    and match told.peak_at {
+      none => told.peak == 0
+      some(at) => told.peak > 0
+        and rules.bags_in_store(plan.departures, Int(at)) == told.peak
+        and every minute: Minute {
+          minute >= at or rules.bags_in_store(plan.departures, Int(minute)) < told.peak
+        }
+    }
+}
+
+// Every flight has chutes, and there's never a bag that the store has no room for.
+pub spec fn is_all_well(plan: Plan) -> Bool {
+  (every departure in plan.departures { departure.assignment is not none })
+    and every minute: Minute {
+      rules.bags_in_store(plan.departures, Int(minute)) <= plan.early_store
     }
 }

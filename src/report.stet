@@ -46,6 +46,8 @@ pub Report is Json
 pub fn Report.of(plan: Plan) -> Report {
   claim faithful.lists_the_covered(result.flights, plan)
   claim faithful.lists_the_uncovered(result.uncovered, plan)
+  claim faithful.tells_of_store(result.store, plan)
+  claim result.needs_attention() == not faithful.is_all_well(plan)
 
   Report {
     flights: covered_flights(plan),
@@ -133,13 +135,65 @@ fn airline_totals(plan: Plan) -> List<AirlineTotals> {
 }
 
 fn store_use(plan: Plan) -> StoreUse {
+  claim faithful.tells_of_store(result, plan)
+
   var found = StoreUse { size: plan.early_store, peak: 0, peak_at: none }
-  for minute in audit.turning_points(plan.departures).keys().sorted() {
+  minutes = audit.turning_points(plan.departures).keys().sorted()
+  for at, minute in minutes {
+    invariant found.size == plan.early_store and found.peak >= 0
+    invariant (found.peak_at is none) == (found.peak == 0)
+    invariant every done in 0..at {
+      rules.bags_in_store(plan.departures, Int(minutes[done])) <= found.peak
+    }
+
+    invariant if found.peak_at is some(first) {
+      rules.bags_in_store(plan.departures, Int(first)) == found.peak and every other in minutes {
+        other >= first or rules.bags_in_store(plan.departures, Int(other)) < found.peak
+      }
+    }
+
     stored = audit.bags_in_store(plan.departures, minute)
     if stored > found.peak { (found.peak, found.peak_at) = (stored, minute) }
   }
 
+  prove every departure in plan.departures {
+    every arrival in departure.flight.bags { minutes.has(arrival.at) }
+  }
+
+  prove every minute: Minute {
+    rules.bags_in_store(plan.departures, Int(minute)) <= found.peak
+  } by {
+    only_arrivals_fill_the_store(plan.departures, found.peak, Int(minute))
+  }
+
+  if found.peak_at is some(first) {
+    prove every minute: Minute {
+      if minute < first {
+        rules.bags_in_store(plan.departures, Int(minute)) < found.peak
+      }
+    } by {
+      only_arrivals_fill_the_store(plan.departures, found.peak - 1, Int(minute))
+    }
+  }
+
   found
+}
+
+// If the store has held no more than `most` as each bag arrived, it holds no more now.
+proof fn only_arrivals_fill_the_store(departures: [Departure], most: Int, minute: Int) {
+  require most >= 0
+  require every departure in departures {
+    every arrival in departure.flight.bags {
+      Int(arrival.at) > minute or rules.bags_in_store(departures, Int(arrival.at)) <= most
+    }
+  }
+
+  decreases max(0, minute + 1_000_000_001)
+  claim rules.bags_in_store(departures, minute) <= most
+
+  if minute < -1_000_000_000 { return }
+  if departures.any(one => one.flight.bags.any(arrival => Int(arrival.at) == minute)) { return }
+  only_arrivals_fill_the_store(departures, most, minute - 1)
 }
 
 pub fn Report.json(self) -> Text { json.pretty(json.encode(self)) + "\n" }
