@@ -5,6 +5,7 @@ import cli
 import io
 import system
 import ./airport { Airport }
+import ./faithful
 import ./planner
 import ./report { Report }
 
@@ -22,6 +23,21 @@ fn report_error(exit_code: u8, message: Str) -> u8 {
 }
 
 fn main() -> u8 {
+  // The plan is for the airport that was read, and every airport that's read gets one.
+  claim before planner.make_plan(planned, _) { last Airport.read(_) returned planned }
+  claim after Airport.read(_) returned _ { planner.make_plan returned _ }
+
+  // Unless output was lost, it printed that plan's report and nothing else, and the exit code says
+  // whether all is well.
+  claim every planner.make_plan(_, _) returned plan {
+    if io.with_stdout failed _ {
+      result == 3
+    } else {
+      result == (if faithful.is_all_well(plan) { 0 } else { 1 })
+        and (io.printed() == Report.of(plan).json() or io.printed() == Report.of(plan).sheet())
+    }
+  }
+
   options = cli.read<Options>("chutes") catch e { return cli.report(e) }
   source = io.reader_or_stdin(options.file?.path()).read_all() catch e {
     return report_error(2, "{e}")
