@@ -4,7 +4,7 @@ import ./airport { Chute }
 import ./clock { Minute }
 import ./departure { Departure }
 import ./plan { Plan }
-import ./report { Covered, StoreUse, Uncovered }
+import ./report { AirlineTotals, Covered, StoreUse, Uncovered }
 import ./rules
 
 pub spec fn tells_of_covered(entry: Covered, chutes: [Chute], departure: Departure) -> Bool {
@@ -56,6 +56,31 @@ pub spec fn lists_the_uncovered(entries: [Uncovered], plan: Plan) -> Bool {
     and every departure in plan.departures {
       departure.assignment is not none
         or any entry in entries { tells_of_uncovered(entry, departure) }
+    }
+}
+
+spec fn delay(departure: Departure) -> Int {
+  given = departure.assignment else return 0
+  Int(given.opens) - Int(departure.flight.opens)
+}
+
+pub spec fn adds_up(totals: AirlineTotals, departures: [Departure]) -> Bool {
+  own = departures.filter(departure => departure.flight.airline == totals.airline)
+  totals.flights == own.size
+    and totals.uncovered == own.count(departure => departure.assignment is none)
+    and totals.merged == own.count(
+      departure => departure.assignment is some(given) and given.merge is not :separate
+    )
+    and totals.delayed == own.count(departure => delay(departure) > 0)
+    and totals.delay_minutes == own.sum(delay)
+}
+
+// Each airline that has flights is listed once, with the right totals.
+pub spec fn lists_the_airlines(entries: [AirlineTotals], plan: Plan) -> Bool {
+  (every totals in entries { totals.flights > 0 and adds_up(totals, plan.departures) })
+    and (every at in 1..entries.size { entries[at - 1].airline < entries[at].airline })
+    and every departure in plan.departures {
+      any totals in entries { totals.airline == departure.flight.airline }
     }
 }
 

@@ -46,6 +46,7 @@ pub Report is Json
 pub fn Report.of(plan: Plan) -> Report {
   claim faithful.lists_the_covered(result.flights, plan)
   claim faithful.lists_the_uncovered(result.uncovered, plan)
+  claim faithful.lists_the_airlines(result.airlines, plan)
   claim faithful.tells_of_store(result.store, plan)
   claim result.needs_attention() == not faithful.is_all_well(plan)
 
@@ -116,10 +117,28 @@ fn covered(chutes: [Chute], departure: Departure) -> Covered? {
 }
 
 fn airline_totals(plan: Plan) -> List<AirlineTotals> {
-  var by_airline = Map<Airline, AirlineTotals>()
-  for departure in plan.departures {
-    airline = departure.flight.airline
-    edit totals = by_airline.get_or_insert(airline, AirlineTotals { airline })
+  claim faithful.lists_the_airlines(result, plan)
+
+  var airlines = plan.departures.map(departure => departure.flight.airline)
+  airlines.sort()
+  airlines.dedup()
+  prove every departure in plan.departures { airlines.has(departure.flight.airline) }
+  prove every airline in airlines {
+    any departure in plan.departures { departure.flight.airline == airline }
+  }
+
+  airlines.map(airline => totals_of(airline, plan.departures))
+}
+
+fn totals_of(airline: Airline, departures: [Departure]) -> AirlineTotals {
+  claim result.airline == airline and faithful.adds_up(result, departures)
+  claim if departures.any(departure => departure.flight.airline == airline) { result.flights > 0 }
+
+  var totals = AirlineTotals { airline }
+  for at, departure in departures {
+    invariant totals.airline == airline and faithful.adds_up(totals, departures[..at])
+
+    if departure.flight.airline != airline { continue }
     totals.flights += 1
     given = departure.assignment else {
       totals.uncovered += 1
@@ -131,7 +150,7 @@ fn airline_totals(plan: Plan) -> List<AirlineTotals> {
     totals.delay_minutes += Int(given.opens - departure.flight.opens)
   }
 
-  by_airline.values().sorted_by(totals => totals.airline)
+  totals
 }
 
 fn store_use(plan: Plan) -> StoreUse {
