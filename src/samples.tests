@@ -1,5 +1,6 @@
 // Short ways for tests to describe an airport.
-import ./airport { Airline, Airport, Arrival, Bags, Chute, Flight, Limit }
+import random
+import ./airport { Airline, Airport, Arrival, Bags, Category, Chute, Flight, Limit }
 import ./clock { Minute }
 
 pub fn time(text: Str) -> Minute { Minute.read(text) else panic("a test's time is valid") }
@@ -37,4 +38,43 @@ pub fn airport_of(chutes: [Chute], flights: [Flight], early_store: Bags = 0) -> 
     chutes: List.filled_by(chutes.size, at => Chute { ..chutes[at], id: "C{at}" }),
     flights: List.filled_by(flights.size, at => Flight { ..flights[at], id: "F{at}" }),
   }
+}
+
+pub const airlines: List<Airline> = ["AA", "BB", "CC"]
+
+// Draws a crowded airport, whose times and counts are small enough to try them all.
+pub fn small_airport(seed: Int, chute_count: Size, flight_count: Size) -> Airport {
+  var rng = random.new(seed)
+  var chutes = List<Chute>(), flights = List<Flight>()
+  for at in 0..chute_count {
+    chutes.push(Chute {
+      id: "{at}",
+      row: if at < 3 { "A" } else { "B" },
+      max_flights: rng.between(1, 3),
+      max_bags: rng.between(2, 8),
+      leased_to: if rng.chance(0.4) { airlines[rng.below(2)] } else { none },
+    })
+  }
+
+  for at in 0..flight_count {
+    opens = rng.between(-2, 4)
+    closes = opens + rng.between(1, 5)
+    var bags = List<Arrival>()
+    for _ in 0..rng.below(5) {
+      minute = Minute(rng.between(opens - 2, closes))
+      bags.push(Arrival { at: minute, category: Category.all[rng.below(3)], count: rng.below(4) })
+    }
+
+    flights.push(Flight {
+      id: "{at}",
+      airline: airlines[rng.below(3)],
+      opens: Minute(opens),
+      closes: Minute(closes),
+      latest_opening: Minute(rng.between(opens, closes - 1)),
+      keep_apart: if rng.chance(0.3) { [Category.all[rng.below(3)]] } else { [] },
+      bags,
+    })
+  }
+
+  Airport { early_store: rng.below(12), chutes, flights }
 }

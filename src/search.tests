@@ -3,45 +3,7 @@ import ./airport { Airline, Arrival, Bags, Category, Chute, Flight }
 import ./clock { Minute }
 import ./departure { Load }
 import ./plan { Plan }
-import ./samples { airport_of }
-
-const airlines: List<Airline> = ["AA", "BB", "CC"]
-
-fn small_airport(seed: Int, chute_count: Size, flight_count: Size) -> Airport {
-  var rng = random.new(seed)
-  var chutes = List<Chute>(), flights = List<Flight>()
-  for at in 0..chute_count {
-    chutes.push(Chute {
-      id: "{at}",
-      row: if at < 3 { "A" } else { "B" },
-      max_flights: rng.between(1, 3),
-      max_bags: rng.between(2, 8),
-      leased_to: if rng.chance(0.4) { airlines[rng.below(2)] } else { none },
-    })
-  }
-
-  for at in 0..flight_count {
-    opens = rng.between(-2, 4)
-    closes = opens + rng.between(1, 5)
-    var bags = List<Arrival>()
-    for _ in 0..rng.below(5) {
-      minute = Minute(rng.between(opens - 2, closes))
-      bags.push(Arrival { at: minute, category: Category.all[rng.below(3)], count: rng.below(4) })
-    }
-
-    flights.push(Flight {
-      id: "{at}",
-      airline: airlines[rng.below(3)],
-      opens: Minute(opens),
-      closes: Minute(closes),
-      latest_opening: Minute(rng.between(opens, closes - 1)),
-      keep_apart: if rng.chance(0.3) { [Category.all[rng.below(3)]] } else { [] },
-      bags,
-    })
-  }
-
-  Airport { early_store: rng.below(12), chutes, flights }
-}
+import ./samples { airlines, airport_of, small_airport }
 
 fn is_allowed(airport: Airport, assignments: [Assignment?]) -> Bool {
   _ = Plan.checked(airport, assignments) catch _ { return false }
