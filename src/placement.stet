@@ -9,7 +9,13 @@ import ./packing { Arrangement }
 pub data Leaning {
   skipped_merges: Size = 0,  // Passing over the mildest leaves more room for other flights.
   near: Size = 0,            // Of places that are equally good, take the one nearest to this chute.
+  detour: Detour? = none,
 }
+
+// The place that suits a flight best may be the only one that another can use. On a detour, it
+// takes the run that starts nearest to `chute`, however large it is and whoever leases it. `layout`
+// is any number, and picks which order of its categories is tried first.
+pub data Detour { chute: Size, layout: Size }
 
 // Returns the assignment with the fewest points, or none if there's no room for the flight whatever
 // it gives up.
@@ -26,7 +32,7 @@ pub fn best_for(board: Board, flight: Size, leaning: Leaning) -> Assignment? {
     }
 
     opens = earliest_fit(board, flight, arrangement, latest) else continue
-    best = best_run(board, flight, arrangement, opens, leaning.near)
+    best = best_run(board, flight, arrangement, opens, leaning)
   }
 
   best
@@ -80,16 +86,29 @@ fn rank(board: Board, flight: Size, given: Assignment) -> (Int, Footprint) {
 
 // Less is better, field by field. Taking the least room that will do keeps large chutes for large
 // flights.
-data Candidate { footprint: Footprint, room: Int, distance: Int, first_chute: Size, layout: Size }
+data Candidate {
+  off_detour: (Int, Int),
+  footprint: Footprint,
+  room: Int,
+  distance: Int,
+  first_chute: Size,
+  layout: Size,
+}
 
 Candidate is Ordered
+
+// Says how far a place is from the detour's chute, and then from its layout.
+fn off_detour(leaning: Leaning, first_chute: Size, layout: Size, layout_count: Size) -> (Int, Int) {
+  detour = leaning.detour else return (0, 0)
+  ((first_chute - detour.chute).abs(), (layout + detour.layout) % layout_count)
+}
 
 fn best_run(
   board: Board,
   flight: Size,
   arrangement: Arrangement,
   opens: Minute,
-  near: Size,
+  leaning: Leaning,
 ) -> Assignment? {
   rooms = board.rooms(flight, opens)
   var best: Candidate? = none
@@ -98,9 +117,10 @@ fn best_run(
     for at, layout in arrangement.layouts {
       width = layout.width(rooms[first_chute..board.row_ends[first_chute]]) else continue
       candidate = Candidate {
+        off_detour: off_detour(leaning, first_chute, at, arrangement.layouts.size),
         footprint: footprint(board, flight, first_chute, width),
         room: rooms[first_chute..first_chute + width].sum(one => one else panic("the run is free")),
-        distance: (first_chute - near).abs(),
+        distance: (first_chute - leaning.near).abs(),
         first_chute,
         layout: at,
       }

@@ -119,6 +119,13 @@ test "an airline takes its chutes back from a borrower to cover its own flights"
   expect planned(area, flights).map(line => line == "uncovered") == [true, false, false]
 }
 
+test "an airline moves within its own area, so that it can lend the chute that's wanted" {
+  chutes = [chute(row: "A"), chute(60, 1, "BA", "A"), chute(100, 1, "BA", "B")]
+  visitor = Flight { ..flight("LH", "05:00-07:00", 50, 0, 10), keep_apart: [:priority] }
+  expect planned(chutes, [flight("BA", "05:00-07:00", 50), visitor])
+    == ["05:00 separate 2..3", "05:00 separate 0..2"]
+}
+
 // Returns how many of the lines for BA's flights, and for U2's, have this word.
 fn shares(chute_count: Size, counts: (Size, Size), word: Str) -> (Int, Int) {
   flights = List.filled(counts.0, flight("BA", "05:00-07:00", 50, 0, 5))

@@ -6,7 +6,7 @@ import ./airport { Airport }
 import ./board { Board, positions }
 import ./departure { Assignment, Merge }
 import ./fairness { Score }
-import ./placement { Leaning }
+import ./placement { Detour, Leaning }
 
 // Returns an assignment for each flight, or none for one that's left uncovered. `effort` is the
 // number of rounds, each of which tries to help every flight that has given something up.
@@ -38,8 +38,11 @@ const least_attempts_per_round = 60
 
 fn pursue(edit board: Board, goal: Goal, flights: [Size], rounds: Size, edit rng: Rng) {
   for _ in 0..rounds {
-    needy = flights.filter(flight => needs_help(board, goal, flight))
+    var needy = flights.filter(flight => needs_help(board, goal, flight))
     if needy.is_empty() { break }
+
+    // In a fixed order, the same few flights could push each other out in a circle, forever.
+    rng.shuffle(edit needy)
     for flight in needy {
       for _ in 0..max(goal.attempts, least_attempts_per_round / needy.size) {
         if needs_help(board, goal, flight) { attempt(edit board, goal, flight, edit rng) }
@@ -119,7 +122,11 @@ fn attempt(edit board: Board, goal: Goal, flight: Size, edit rng: Rng) {
   held = moved.map(one => (one, board.release(one)))
 
   near = stretch[if rng.chance(0.5) { 0 } else { stretch.size - 1 }]
-  for one in returning { place(edit board, one, Leaning { near }) }
+  has_detours = rng.chance(0.25)  // Most detours waste room, so most attempts have none.
+  for one in returning {
+    place(edit board, one, Leaning { near, detour: choose_detour(board, has_detours, edit rng) })
+  }
+
   merging = rng.float()
   for one in moved.filter(one => not returning.has(one)) {
     skipped_merges = match goal {
@@ -127,7 +134,8 @@ fn attempt(edit board: Board, goal: Goal, flight: Size, edit rng: Rng) {
       :best_score => if rng.chance(merging) { rng.between(1, Merge.all.size) } else { 0 }
     }
 
-    place(edit board, one, Leaning { skipped_merges, near })
+    detour = choose_detour(board, has_detours, edit rng)
+    place(edit board, one, Leaning { skipped_merges, near, detour })
   }
 
   if goal is :best_score { settle(edit board, moved, near) }
@@ -138,6 +146,12 @@ fn attempt(edit board: Board, goal: Goal, flight: Size, edit rng: Rng) {
   for (one, assignment) in held {
     if assignment is some(given) { board.assign(one, given) }
   }
+}
+
+fn choose_detour(board: Board, has_detours: Bool, edit rng: Rng) -> Detour? {
+  if not has_detours or rng.chance(0.5) { return none }
+  layout_count = 6  // Three categories can stand in six orders.
+  Detour { chute: rng.below(board.owners.size), layout: rng.below(layout_count) }
 }
 
 // Returns a few more chutes than the flight's bags would fill, often around those that it has.

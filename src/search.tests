@@ -3,6 +3,7 @@ import ./airport { Airline, Arrival, Bags, Category, Chute, Flight }
 import ./clock { Minute }
 import ./departure { Load }
 import ./plan { Plan }
+import ./planner
 import ./samples { airlines, airport_of, small_airport }
 
 fn is_allowed(airport: Airport, assignments: [Assignment?]) -> Bool {
@@ -49,13 +50,13 @@ fn dealings(bags: [Category], width: Int) -> List<List<Load>> {
   found
 }
 
-// Returns the loads of every run of up to three chutes that keeps each category together.
+// Returns the loads of every run of up to four chutes that keeps each category together.
 fn all_loads(flight: Flight) -> List<List<Load>> {
   var found = Set<List<Load>>()
   for order in [[0, 1, 2], [0, 2, 1], [1, 0, 2], [1, 2, 0], [2, 0, 1], [2, 1, 0]] {
     bags = order.flat_map(at => List.filled(flight.expected(Category.all[at]), Category.all[at]))
     if bags.is_empty() { found.add([Load {}]) }
-    for width in 1..=3 { found.extend(dealings(bags, width)) }
+    for width in 1..=4 { found.extend(dealings(bags, width)) }
   }
 
   found.keys()
@@ -86,6 +87,84 @@ test "no flight gives up more than it must, with the others where they are" (see
 
     assignments[at] = held
   }
+}
+
+// Returns each way that the flight could be served if it had the airport to itself. A wider merge
+// than its loads need would only cost more.
+fn all_assignments(airport: Airport, flight: Flight) -> List<Assignment?> {
+  alone = Airport { ..airport, flights: [flight] }
+  var found = List<Assignment?>()
+  for loads in all_loads(flight) {
+    for first_chute in 0..airport.chutes.size {
+      for opens in flight.opens..flight.closes {
+        merges = Merge.all.map(merge => some(Assignment { opens, merge, first_chute, loads }))
+        if merges.first_where(one => is_allowed(alone, [one])) is some(one) { found.push(one) }
+      }
+    }
+  }
+
+  found + [none]
+}
+
+// Returns the uncovered flights, and then how heavily the points fall on the airlines. It can take
+// the assignments of just the first few flights, and never falls as more are added.
+fn model_score(flights: [Flight], assignments: [Assignment?]) -> (Int, Int) {
+  strain = airlines.sum(airline => {
+    var points = 0
+    for at, assignment in assignments {
+      if flights[at].airline != airline { continue }
+      points += assignment.map(one => model_points(flights[at], one.opens, one.merge)) else 240
+    }
+
+    if points == 0 { return 0 }
+    points + points * points / flights.count(flight => flight.airline == airline)
+  })
+
+  (assignments.count(one => one is none), strain)
+}
+
+// Returns the lowest score of any plan that begins with `chosen`, or `limit` if that's lower.
+// Flights that break a rule among themselves still break it when others are added.
+fn best_score(
+  airport: Airport,
+  choices: [List<Assignment?>],
+  chosen: [Assignment?],
+  limit: (Int, Int),
+) -> (Int, Int) {
+  reached = model_score(airport.flights, chosen)
+  if reached >= limit { return limit }
+  so_far = Airport { ..airport, flights: airport.flights[..chosen.size] }
+  if not is_allowed(so_far, chosen) { return limit }
+  if chosen.size == choices.size { return reached }
+
+  var best = limit
+  for choice in choices[chosen.size] {
+    best = best_score(airport, choices, chosen + [choice], best)
+  }
+
+  best
+}
+
+fn expect_the_best_plan(airport: Airport) {
+  choices = airport.flights.map(flight => all_assignments(airport, flight))
+  best = best_score(airport, choices, [], (Int.max_value(), 0))
+  expect model_score(airport.flights, propose(airport, planner.default_effort)) == best
+}
+
+// The seeds are fixed because the search isn't exhaustive. README.md says how often it falls short.
+test "no other plan for these small airports covers more flights, or is cheaper or fairer" {
+  set_time_limit(120s)
+  (chutes, flights) = each((3, 2), (3, 3), (4, 3), (4, 4))
+  expect_the_best_plan(small_airport(each(0..50), chutes, flights))
+}
+
+test "a flight gives up the place that suits it best, if another needs it" {
+  (seed, chutes, flights) = each((863, 3, 2), (1065, 3, 2), (332, 3, 3), (1608, 3, 3), (247, 4, 4))
+  expect_the_best_plan(small_airport(seed, chutes, flights))
+}
+
+test "uncovered flights don't push each other out in a circle" {
+  expect_the_best_plan(small_airport(1851, 4, 4))
 }
 
 // Each chute is given a day of flights that it could serve by itself, if they merged everything.
