@@ -25,14 +25,15 @@ pub fn best_for(board: Board, flight: Size, leaning: Leaning) -> Assignment? {
   arrangements = board.arrangements[flight]
   for arrangement in arrangements[min(leaning.skipped_merges, arrangements.size - 1)..] {
     if best is not none {
-      // A wider merge is only worth making if it saves more minutes than it costs.
+      // A wider merge is only worth making if it saves as many minutes as it costs.
       spare = fairness.points(wanted, best) - fairness.merge_points(arrangement.merge)
-      if spare <= 0 { break }
-      latest = Minute(min(Int(latest), Int(wanted.opens) + spare - 1))
+      if spare < 0 { break }
+      latest = Minute(min(Int(latest), Int(wanted.opens) + spare))
     }
 
     opens = earliest_fit(board, flight, arrangement, latest) else continue
-    best = best_run(board, flight, arrangement, opens, leaning)
+    offered = best_run(board, flight, arrangement, opens, leaning)
+    if is_better(board, flight, offered, best) { best = offered }
   }
 
   best

@@ -76,6 +76,12 @@ test "a short delay is chosen over a merge, and a merge over a long delay" {
     .starts_with("06:00 priority_with_local")
 }
 
+test "if a merge and a delay cost the same, a flight takes the one that borrows nothing" {
+  chutes = [chute(), chute(leased_to: "BA")]
+  flights = [flight("BA", "04:00-06:20"), flight("U2", "06:00-08:00", 10, 0, 5)]
+  expect planned(chutes, flights, 99)[1] == "06:00 priority_with_local 0..1"
+}
+
 test "an idle leased chute is lent, but a common one is used first" {
   visitor = flight("U2", "05:00-07:00")
   expect planned([chute(leased_to: "BA")], [visitor]) == ["05:00 separate 0..1"]

@@ -78,3 +78,16 @@ pub fn small_airport(seed: Int, chute_count: Size, flight_count: Size) -> Airpor
 
   Airport { early_store: rng.below(12), chutes, flights }
 }
+
+// Makes each minute last `factor` minutes, so that a delay can cost as much as a merge.
+pub fn slowed(airport: Airport, factor: Int) -> Airport {
+  flights = airport.flights.map(one => Flight {
+    ..one,
+    opens: Minute(Int(one.opens) * factor),
+    closes: Minute(Int(one.closes) * factor),
+    latest_opening: Minute(Int(one.must_open_by()) * factor),
+    bags: one.bags.map(arrival => Arrival { ..arrival, at: Minute(Int(arrival.at) * factor) }),
+  })
+
+  Airport { ..airport, flights }
+}

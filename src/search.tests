@@ -4,7 +4,7 @@ import ./clock { Minute }
 import ./departure { Load }
 import ./plan { Plan }
 import ./planner
-import ./samples { airlines, airport_of, small_airport }
+import ./samples { airlines, airport_of, slowed, small_airport }
 
 fn is_allowed(airport: Airport, assignments: [Assignment?]) -> Bool {
   _ = Plan.checked(airport, assignments) catch _ { return false }
@@ -67,36 +67,61 @@ fn model_points(flight: Flight, opens: Minute, merge: Merge) -> Int {
   Int(opens - flight.opens) + [0, 20, 30, 40, 50][Int(merge)]
 }
 
-test "no flight gives up more than it must, with the others where they are" (seed: Int) {
-  airport = small_airport(seed, 4, 5)
+// Less is better: first the points, then the chutes that are borrowed, and then those that aren't
+// the airline's own.
+fn model_rank(airport: Airport, flight: Flight, given: Assignment) -> (Int, Int, Int) {
+  owners = airport.chutes[given.first_chute..given.end_chute()].map(chute => chute.leased_to)
+  (
+    model_points(flight, given.opens, given.merge),
+    owners.count(owner => owner is not none and owner != flight.airline),
+    owners.count(owner => owner != flight.airline),
+  )
+}
+
+fn expect_no_better_place(drawn: Airport, step: Step) {
+  airport = slowed(drawn, step)
   var assignments = propose(airport, 1)
   for at, flight in airport.flights {
     held = copy assignments[at]
-    limit = held.map(given => model_points(flight, given.opens, given.merge)) else Int.max_value()
-    for opens in flight.opens..flight.closes {
-      for merge in Merge.all {
-        if model_points(flight, opens, merge) >= limit { continue }
-        for loads in all_loads(flight) {
-          for first_chute in 0..4 {
-            assignments[at] = Assignment { opens, merge, first_chute, loads }
-            expect not is_allowed(airport, assignments)
-          }
-        }
+    for choice in all_assignments(airport, flight, step) {
+      other = choice else continue
+      if held is some(given)
+          and model_rank(airport, flight, given) <= model_rank(airport, flight, other) {
+        continue
       }
+
+      assignments[at] = other
+      expect not is_allowed(airport, assignments)
     }
 
     assignments[at] = held
   }
 }
 
+test "no flight could give up less or borrow less, with the others where they are" (
+  seed: Int,
+  step: Step,
+) {
+  expect_no_better_place(small_airport(seed, 4, 5), step)
+}
+
+test "that holds when a merge and a delay cost the same" {
+  expect_no_better_place(small_airport(3928, 4, 5), 10)
+}
+
+// The minutes between the times in a test's timetable. A flight gains nothing by opening in
+// between.
+type Step = Int where it == 1 or it == 10
+
 // Returns each way that the flight could be served if it had the airport to itself. A wider merge
 // than its loads need would only cost more.
-fn all_assignments(airport: Airport, flight: Flight) -> List<Assignment?> {
+fn all_assignments(airport: Airport, flight: Flight, step: Step) -> List<Assignment?> {
   alone = Airport { ..airport, flights: [flight] }
   var found = List<Assignment?>()
   for loads in all_loads(flight) {
     for first_chute in 0..airport.chutes.size {
-      for opens in flight.opens..flight.closes {
+      for minute in Int(flight.opens)..Int(flight.closes) by step {
+        opens = Minute(minute)
         merges = Merge.all.map(merge => some(Assignment { opens, merge, first_chute, loads }))
         if merges.first_where(one => is_allowed(alone, [one])) is some(one) { found.push(one) }
       }
@@ -145,8 +170,9 @@ fn best_score(
   best
 }
 
-fn expect_the_best_plan(airport: Airport) {
-  choices = airport.flights.map(flight => all_assignments(airport, flight))
+fn expect_the_best_plan(drawn: Airport, step: Step = 1) {
+  airport = slowed(drawn, step)
+  choices = airport.flights.map(flight => all_assignments(airport, flight, step))
   best = best_score(airport, choices, [], (Int.max_value(), 0))
   expect model_score(airport.flights, propose(airport, planner.default_effort)) == best
 }
@@ -155,7 +181,7 @@ fn expect_the_best_plan(airport: Airport) {
 test "no other plan for these small airports covers more flights, or is cheaper or fairer" {
   set_time_limit(120s)
   (chutes, flights) = each((3, 2), (3, 3), (4, 3), (4, 4))
-  expect_the_best_plan(small_airport(each(0..50), chutes, flights))
+  expect_the_best_plan(small_airport(each(0..100), chutes, flights), each(1, 10))
 }
 
 test "a flight gives up the place that suits it best, if another needs it" {
