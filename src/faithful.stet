@@ -1,10 +1,10 @@
 // What it means for a report to say just what its plan does. None of this runs: report.stet has the
 // code that's proved to agree with it.
-import ./airport { Chute }
+import ./airport { Category, Chute }
 import ./clock { Minute }
 import ./departure { Departure }
 import ./plan { Plan }
-import ./report { AirlineTotals, Covered, StoreUse, Uncovered }
+import ./report { AirlineTotals, Covered, Report, StoreUse, Uncovered }
 import ./rules
 
 pub spec fn tells_of_covered(entry: Covered, chutes: [Chute], departure: Departure) -> Bool {
@@ -106,4 +106,35 @@ pub spec fn is_all_well(plan: Plan) -> Bool {
     and every minute: Minute {
       rules.bags_in_store(plan.departures, Int(minute)) <= plan.early_store
     }
+}
+
+// The claims below are about harm, and are worded as a handler would see it.
+
+// Whoever looks a flight up finds it in just one place.
+pub proof fn each_flight_is_listed_once(plan: Plan, departure: Departure) {
+  require plan.departures.has(departure)
+
+  spec told = Report.of(plan)
+  spec id = departure.flight.id
+  claim told.flights.count(entry => entry.flight == id)
+      + told.uncovered.count(entry => entry.flight == id)
+    == 1
+
+  prove every later in 0..plan.departures.size {
+    every earlier in 0..later {
+      plan.departures[earlier].flight.id != plan.departures[later].flight.id
+    }
+  }
+
+  prove plan.departures.count(one => one.flight.id == id) == 1
+}
+
+// A handler only finds two kinds of bag in a chute if the report says that they may be merged.
+pub proof fn no_mix_is_a_surprise(plan: Plan, one: Category, other: Category) {
+  require one != other
+  claim every entry in Report.of(plan).flights {
+    every used in entry.chutes {
+      if used.bags.of(one) > 0 and used.bags.of(other) > 0 { entry.may_merge.has(one) }
+    }
+  }
 }

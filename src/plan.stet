@@ -1,5 +1,5 @@
 // A plan that keeps the rules. There's no way to make one that doesn't.
-import ./airport { Airport, Bags, Category, Chute, Flight }
+import ./airport { Airport, Bags, Category, Chute, Flight, has_clear_names }
 import ./audit
 import ./clock { Minute }
 import ./departure { Assignment, Departure }
@@ -10,6 +10,8 @@ pub type Plan {
   pub readonly early_store: Bags,
   pub readonly departures: List<Departure>,
 }
+  // A name stands for one chute or one flight.
+  claim has_clear_names(@chutes, @departures.map(departure => departure.flight))
   // A covered flight opens in time, with all its bags on neighboring chutes, mixed only as
   // permitted.
   claim every departure in @departures { rules.is_sound(@chutes, departure) }

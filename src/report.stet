@@ -65,8 +65,16 @@ pub fn Report.needs_attention(self) -> Bool {
 
 fn covered_flights(plan: Plan) -> List<Covered> {
   claim faithful.lists_the_covered(result, plan)
+  claim every id: Text {
+    result.count(entry => entry.flight == id)
+      == plan.departures.count(one => one.flight.id == id and one.assignment is not none)
+  }
 
   entries = plan.departures.filter_map(departure => covered(plan.chutes, departure))
+  prove every entry in entries {
+    any departure in plan.departures { faithful.tells_of_covered(entry, plan.chutes, departure) }
+  }
+
   prove every departure in plan.departures {
     departure.assignment is none
       or any entry in entries { faithful.tells_of_covered(entry, plan.chutes, departure) }
@@ -77,6 +85,10 @@ fn covered_flights(plan: Plan) -> List<Covered> {
 
 fn uncovered_flights(plan: Plan) -> List<Uncovered> {
   claim faithful.lists_the_uncovered(result, plan)
+  claim every id: Text {
+    result.count(entry => entry.flight == id)
+      == plan.departures.count(one => one.flight.id == id and one.assignment is none)
+  }
 
   plan.departures.filter_map(uncovered).sorted_by(entry => entry.opens)
 }
