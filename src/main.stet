@@ -23,8 +23,13 @@ fn report_error(exit_code: u8, message: Str) -> u8 {
 }
 
 fn main() -> u8 {
-  // The plan is for the airport that was read, and every airport that's read gets one.
+  // The plan is for the airport that was read, with the effort that was asked for, and every
+  // airport that's read gets one.
   claim before planner.make_plan(planned, _) { last Airport.read(_) returned planned }
+  claim before planner.make_plan(_, effort) {
+    any cli.read<Options>(_, _, _, _, _) returned asked { effort == asked.effort }
+  }
+
   claim after Airport.read(_) returned _ { planner.make_plan returned _ }
 
   // Unless output was lost, it printed that plan's report and nothing else, and the exit code says
