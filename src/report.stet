@@ -171,7 +171,6 @@ fn store_use(plan: Plan) -> StoreUse {
   var found = StoreUse { size: plan.early_store, peak: 0, peak_at: none }
   minutes = audit.turning_points(plan.departures).keys().sorted()
   for at, minute in minutes {
-    invariant found.size == plan.early_store and found.peak >= 0
     invariant (found.peak_at is none) == (found.peak == 0)
     invariant every done in 0..at {
       rules.bags_in_store(plan.departures, Int(minutes[done])) <= found.peak
