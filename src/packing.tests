@@ -45,6 +45,13 @@ test "a layout that fits places each bag once, within each chute's room" (
       expect loads.size == width and every at in 0..width { loads[at].total() <= sizes[at] }
       for category in Category.all {
         expect loads.sum(load => load.of(category)) == departing.expected(category)
+
+        // A category lies on one stretch, and fills each chute of it but the last.
+        first = loads.find_where(load => load.of(category) > 0) else continue
+        last = loads.find_last_where(load => load.of(category) > 0) else first
+        expect every at in first..last {
+          loads[at].of(category) > 0 and loads[at].total() == sizes[at]
+        }
       }
     }
   }
