@@ -19,6 +19,7 @@
    flight is listed as uncovered.
 5. Bags of different categories share a chute only if the plan says so and the flight permits it.
 6. A flight's chutes open no earlier than usual and no later than it can bear, and close on time.
+7. Handlers are told just what the plan says, and an id stands for one chute or one flight.
 
 ## Other rules
 - A chute can open for one flight in the minute that it closes for another, with no changeover time.
@@ -32,3 +33,4 @@
 - An airport, from a file or from code, is refused if it has two chutes or two flights with one id, a
   row whose chutes aren't listed together, or bags that arrive after their flight closes. So is a file
   with an unknown field.
+- Ids are compared exactly, so `A1` and `a1` are two chutes.

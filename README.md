@@ -72,12 +72,12 @@ fn uncovered_flights(source: [u8]) -> List<Text> {
 }
 ```
 
-To build an `Airport` in code, call `Airport.checked(early_store, chutes, flights)`, which fails if an id
-is repeated or a row is split. A record with such a mistake panics as it's built or edited.
+To build an `Airport` in code, call `Airport.checked(early_store, chutes, flights)`, which fails if an
+id is repeated or a row is split. A record with such a mistake panics as it's built or edited.
 
-`plan.departures` has each flight's assignment.
-`Plan.checked(airport, assignments)` takes assignments that a person has edited, and returns a `Plan`
-or fails with the rule that they break.
+`plan.departures` has each flight's assignment. `Plan.checked(airport, assignments)` takes assignments
+that a person has edited, and returns a `Plan` or fails with a rule that they break, and where. It
+needs one item for each flight, with none for an uncovered one, and panics on any other number.
 
 ## How it chooses
 It covers as many flights as it can find room for. Then it keeps the points low, and shared among
@@ -85,24 +85,54 @@ airlines in proportion to their flights. A minute of delay is 1 point. Merging p
 bags is 20, transfer with local 30, priority with transfer 40, and all three 50. In the sharing, an
 uncovered flight counts as 240.
 
-The search isn't exhaustive, so on a tight day more effort may cover a flight that less left out. The
-same input and effort always give the same plan. [NOTES.md](NOTES.md) has the finer rules.
+The search isn't exhaustive, so on a tight day more effort may cover a flight that less left out. It
+also fills a chute before it takes the next, so it can miss a plan that needs one left part full. On
+10,000 drawn airports of up to four chutes and four flights, it always covered as many flights as
+possible, and in all but 10 it found the best plan. The same input and effort always give the same
+plan. [NOTES.md](NOTES.md) has the finer rules.
 
 ## What's proved, and what's tested
+The proofs are about calls that return. None says that a call can't panic or run out of memory.
+
 **Checked on every call, by a check that's proved.** The search itself isn't proved. Its answer goes
-through a check, and the program would stop rather than give out a plan that failed. That check is
-proved to accept exactly the plans in which, at every minute:
+through `Plan.checked`, and the program would stop rather than give out a plan that failed. That check
+is proved to accept exactly the plans in which, at every minute:
 - No chute serves more flights or bags than its limits allow.
 - No chute is lent while its airline needs it, in the sense that NOTES.md gives.
 - While any opening is being delayed, the store holds all the bags that are waiting.
 - Each covered flight opens within its limits, has all its bags on neighboring chutes, and mixes
   categories only by a merge that it permits.
 
+When it refuses a plan, the rule that it names is proved to be broken by the flight, on the chute or at
+the minute that it names. A plan that covers no flights keeps all of these rules, so they don't show
+that a plan is a good one.
+
+Every `Airport` is checked too, as it's built or edited. That check is proved to accept exactly those
+in which no two chutes or flights have one id, and each row's chutes are listed together.
+
 **Proved of every plan.** It has each of the airport's flights, covered or not. If the store is ever
 too full, it would be just as full with no delays. No other airline is in an airline's area while one
 of its flights is due and uncovered. A category that's kept apart is never mixed with the flight's
 other bags.
 
-**Only tested.** That the search passes the check and covers flights, that no flight could give up
-less with the others left in place, that compromises are spread fairly, reading the input, and the
-printed sheet and JSON. test/hub.py checks the JSON for a day of 1,500 flights against the rules.
+**Proved of the `Report` of every plan.**
+- It lists each of the plan's flights once, as covered or uncovered, and no others. Each list is in
+  order of opening.
+- A flight's times, delay, merge, chutes, loads and lenders are the plan's, and an uncovered flight has
+  its usual hours and all its bags. Two of a flight's categories are in one chute only if the report
+  says that they may be merged.
+- Each airline that has flights is listed once, with the right totals.
+- The store's peak is the most that it holds at any minute, and is given with the first such minute.
+
+**Proved of the command.** If `Airport.read` accepts the input, it plans that airport with the effort
+that was asked for. It exits with 3 if the output was lost. Otherwise it prints just that plan's
+report, and exits with 0 if every flight is covered and the store is never too full, and with 1 if not.
+That proof stops at `Report.sheet` and `Report.json`, and doesn't cover the text that they make.
+
+**Only tested.**
+- That the search passes the check, covers flights and spreads compromises fairly. Its plans for some
+  800 small airports are compared with the best there are. On drawn airports, no one flight could give
+  up less or borrow less with the others left in place.
+- Reading the input and the options, and exit code 2.
+- The text of the sheet and the JSON, and that `--json` chooses between them. Both are read back and
+  compared with the report. test/hub.py checks the JSON for a day of 1,500 flights against the rules.
