@@ -85,11 +85,12 @@ airlines in proportion to their flights. A minute of delay is 1 point. Merging p
 bags is 20, transfer with local 30, priority with transfer 40, and all three 50. In the sharing, an
 uncovered flight counts as 240.
 
-The search isn't exhaustive, so on a tight day more effort may cover a flight that less left out. It
-also fills a chute before it takes the next, so it can miss a plan that needs one left part full. On
+The search isn't exhaustive, so on a tight day more effort may cover a flight that less left out. On
 10,000 drawn airports of up to four chutes and four flights, it always covered as many flights as
-possible, and in all but 10 it found the best plan. The same input and effort always give the same
-plan. [NOTES.md](NOTES.md) has the finer rules.
+possible, and in all but 10 it found the best plan. It tries fewer kinds of move when more than 15
+flights are uncovered. It also fills a chute before it takes the next, so it can miss a plan that
+needs one left part full. The same input and effort always give the same plan. [NOTES.md](NOTES.md)
+has the finer rules.
 
 ## What's proved, and what's tested
 The proofs are about calls that return. None says that a call can't panic or run out of memory.

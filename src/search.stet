@@ -44,8 +44,12 @@ fn pursue(edit board: Board, goal: Goal, flights: [Size], rounds: Size, edit rng
     // In a fixed order, the same few flights could push each other out in a circle, forever.
     rng.shuffle(edit needy)
     for flight in needy {
-      for _ in 0..max(goal.attempts, least_attempts_per_round / needy.size) {
-        if needs_help(board, goal, flight) { attempt(edit board, goal, flight, edit rng) }
+      for count in 0..max(goal.attempts, least_attempts_per_round / needy.size) {
+        if not needs_help(board, goal, flight) { continue }
+
+        // Most detours lead nowhere, so they only get attempts that there's time to spare for.
+        has_detours = count >= goal.attempts and rng.chance(0.25)
+        attempt(edit board, goal, flight, has_detours, edit rng)
       }
     }
   }
@@ -110,7 +114,7 @@ fn improve(edit board: Board, flight: Size, near: Size) -> Bool {
 }
 
 // Clears a stretch of chutes for a flight, and places it and those that were there again.
-fn attempt(edit board: Board, goal: Goal, flight: Size, edit rng: Rng) {
+fn attempt(edit board: Board, goal: Goal, flight: Size, has_detours: Bool, edit rng: Rng) {
   stretch = choose_stretch(board, flight, edit rng)
   var moved = choose_flights(board, flight, stretch, edit rng)
   rng.shuffle(edit moved)
@@ -122,7 +126,6 @@ fn attempt(edit board: Board, goal: Goal, flight: Size, edit rng: Rng) {
   held = moved.map(one => (one, board.release(one)))
 
   near = stretch[if rng.chance(0.5) { 0 } else { stretch.size - 1 }]
-  has_detours = rng.chance(0.25)  // Most detours waste room, so most attempts have none.
   for one in returning {
     place(edit board, one, Leaning { near, detour: choose_detour(board, has_detours, edit rng) })
   }
