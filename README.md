@@ -7,7 +7,7 @@ among the airlines.
 
 ## The command
 
-    stet release -o out/chutes
+    stet release
     out/chutes examples/morning.json
 
 ```text
@@ -59,15 +59,14 @@ flights, and 20 seconds for 1,500.
 | - `bags` | `count` bags arrive `at` a time. `category` is `local` (the default), `transfer` or `priority` |
 
 ## The library
-It does no input or output. From a module in src/:
+It does no input or output. Add it to your project with `stet add DIR airport/chutes`, where DIR is
+this folder. [chutes.stet](chutes.stet) lists what it offers.
 
 ```stet
-import ./airport { Airport }
-import ./planner
-import ./report { Report }
+import airport/chutes { Airport, Report }
 
 fn uncovered_flights(source: [u8]) -> List<Text> {
-  plan = planner.make_plan(Airport.read(source))
+  plan = chutes.make_plan(Airport.read(source))
   Report.of(plan).uncovered.map(one => one.flight)
 }
 ```

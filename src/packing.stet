@@ -35,6 +35,7 @@ fn group_of(flight: Flight, categories: [Category]) -> Group {
   Group { parts, total: parts.sum(part => part.1) }
 }
 
+// allow(may-not-terminate): each call has one group fewer, and there are at most three
 fn orders(groups: [Group]) -> List<List<Group>> {
   if groups.size <= 1 { return [copy groups] }
   var found = List<List<Group>>()

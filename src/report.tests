@@ -1,5 +1,5 @@
 // A report is proved to say what its plan does. These check that printing it loses nothing.
-import ./planner
+import ../chutes { make_plan }
 import ./samples { small_airport, time }
 
 // Splits one of the sheet's tables into rows, and cuts each row where a heading starts.
@@ -115,7 +115,7 @@ fn read_sheet(sheet: Str, unused_size: Int) -> Report {
 
 test "the sheet and the JSON read back as the report" {
   airport = small_airport(each(0..60), each(0, 3, 7), each(0, 2, 9))
-  report = Report.of(planner.make_plan(airport, 0))
+  report = Report.of(make_plan(airport, 0))
   expect read_sheet(report.sheet(), airport.early_store) == report
   expect report.sheet().contains("OVERFULL") == (report.store.peak > airport.early_store)
   expect json.decode_strict<Report>(report.json()) == report

@@ -1,9 +1,9 @@
 // These compare the search with a slow model that tries everything, on small crowded airports.
+import ../chutes { default_effort }
 import ./airport { Airline, Arrival, Bags, Category, Chute, Flight }
 import ./clock { Minute }
 import ./departure { Load }
 import ./plan { Plan }
-import ./planner
 import ./samples { airlines, airport_of, slowed, small_airport }
 
 fn is_allowed(airport: Airport, assignments: [Assignment?]) -> Bool {
@@ -174,7 +174,7 @@ fn expect_the_best_plan(drawn: Airport, step: Step = 1) {
   airport = slowed(drawn, step)
   choices = airport.flights.map(flight => all_assignments(airport, flight, step))
   best = best_score(airport, choices, [], (Int.max_value(), 0))
-  expect model_score(airport.flights, propose(airport, planner.default_effort)) == best
+  expect model_score(airport.flights, propose(airport, default_effort)) == best
 }
 
 // The seeds are fixed because the search isn't exhaustive. README.md says how often it falls short.

@@ -1,5 +1,5 @@
-import ./airport { Arrival, Chute, Flight }
-import ./samples { airport_of, chute, flight, time }
+import ./src/airport { Arrival, Chute, Flight }
+import ./src/samples { airport_of, chute, flight, time }
 
 // Describes each flight's assignment, as in "05:00 separate 0..2".
 fn planned(chutes: [Chute], flights: [Flight], early_store: u32 = 0) -> List<Text> {

@@ -4,16 +4,14 @@
 import cli
 import io
 import system
-import ./airport { Airport }
-import ./faithful
-import ./planner
-import ./report { Report }
+import ../../chutes { Airport, Report }
+import ../faithful
 
 // Shares an airport's baggage chutes among its departing flights.
 data Options {
-  file: cli.FileOrDash?,                  // the airport, as JSON; standard input if it's left out
-  json: Bool,                             // print the plan as JSON
-  effort: Size = planner.default_effort,  // rounds of searching for a better plan
+  file: cli.FileOrDash?,                 // the airport, as JSON; standard input if it's left out
+  json: Bool,                            // print the plan as JSON
+  effort: Size = chutes.default_effort,  // rounds of searching for a better plan
 }
 
 Options is cli.Cli { file as "FILE" }
@@ -25,16 +23,16 @@ fn report_error(exit_code: u8, message: Str) -> u8 {
 fn main() -> u8 {
   // The plan is for the airport that was read, with the effort that was asked for, and every
   // airport that's read gets one.
-  claim before planner.make_plan(planned, _) { last Airport.read(_) returned planned }
-  claim before planner.make_plan(_, effort) {
+  claim before chutes.make_plan(planned, _) { last Airport.read(_) returned planned }
+  claim before chutes.make_plan(_, effort) {
     any cli.read<Options>(_, _, _, _, _) returned asked { effort == asked.effort }
   }
 
-  claim after Airport.read(_) returned _ { planner.make_plan returned _ }
+  claim after Airport.read(_) returned _ { chutes.make_plan returned _ }
 
   // Unless output was lost, it printed that plan's report and nothing else, and the exit code says
   // whether all is well.
-  claim every planner.make_plan(_, _) returned plan {
+  claim every chutes.make_plan(_, _) returned plan {
     if io.with_stdout failed _ {
       result == 3
     } else {
@@ -49,7 +47,7 @@ fn main() -> u8 {
   }
 
   given = Airport.read(source) catch e { return report_error(2, e.message) }
-  outcome = Report.of(planner.make_plan(given, options.effort))
+  outcome = Report.of(chutes.make_plan(given, options.effort))
   io.with_stdout(add => add(if options.json { outcome.json() } else { outcome.sheet() })) catch e {
     return report_error(3, "the output is incomplete: {e}")
   }
