@@ -11,6 +11,11 @@ fn violation(airport: Airport, assignments: [Assignment?]) -> Violation? {
   none
 }
 
+test "a list with an assignment too few or too many is refused" {
+  airport = airport_of([chute()], [flight("BA", "05:00-07:00")])
+  expect violation(airport, List.filled(each(0, 2), none)) is not none
+}
+
 // There's one flight, and the third chute is in another row.
 fn flaw(departing: Flight, assignment: Assignment?) -> audit.Flaw? {
   airport = airport_of([chute(), chute(), chute(row: "B")], [departing], 1000)
