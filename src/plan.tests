@@ -1,6 +1,6 @@
 import ./airport { Arrival, Flight }
 import ./departure { Load, Merge }
-import ./samples { airport_of, chute, flight, time }
+import ./samples { airport_of, chute, flight, small_airport, time }
 
 fn given(opens: Str, first_chute: Size, loads: [Load], merge: Merge = :separate) -> Assignment? {
   Assignment { opens: time(opens), merge, first_chute, loads }
@@ -14,6 +14,15 @@ fn violation(airport: Airport, assignments: [Assignment?]) -> Violation? {
 test "a list with an assignment too few or too many is refused" {
   airport = airport_of([chute()], [flight("BA", "05:00-07:00")])
   expect violation(airport, List.filled(each(0, 2), none)) is not none
+}
+
+test "whatever a person puts in the list, it gets a plan or a violation" (
+  seed: Int,
+  assignments: List<Assignment?>,
+) {
+  flight_count = each(0, 1, assignments.size, assignments.size + 1)
+  refusal = violation(small_airport(seed, 4, flight_count), assignments)
+  expect refusal is not none or assignments.size == flight_count
 }
 
 // There's one flight, and the third chute is in another row.
