@@ -76,7 +76,7 @@ id is repeated or a row is split. A record with such a mistake panics as it's bu
 
 `plan.departures` has each flight's assignment. `Plan.checked(airport, assignments)` takes assignments
 that a person has edited, and returns a `Plan` or fails with a rule that they break, and where. It
-needs one item for each flight, with none for an uncovered one, and panics on any other number.
+needs one item for each flight, with none for an uncovered one, and refuses any other number.
 
 ## How it chooses
 It covers as many flights as it can find room for. Then it keeps the points low, and shared among

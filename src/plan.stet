@@ -24,6 +24,7 @@ pub type Plan {
 
 // Flights and chutes are given by their positions in the airport's lists.
 pub type Violation =
+  | not_one_for_each_flight
   | flawed(flight: Size, flaw: audit.Flaw)
   | chute_overloaded(chute: Size, at: Minute)
   | lent_while_needed(borrower: Size, chute: Size)
@@ -33,6 +34,7 @@ pub type Violation =
 pub spec fn is_real(violation: Violation, airport: Airport, departures: [Departure]) -> Bool {
   chutes = airport.chutes
   match violation {
+    :not_one_for_each_flight => departures.size != airport.flights.size
     :flawed(at, flaw) => at < departures.size and audit.has_flaw(chutes, departures[at], flaw)
     :chute_overloaded(at, minute) =>
       at < chutes.size and not rules.is_within_limits(departures, at, chutes[at], Int(minute))
@@ -45,8 +47,6 @@ pub spec fn is_real(violation: Violation, airport: Airport, departures: [Departu
 // Takes an assignment for each flight, from the planner or from a person, and none for a flight
 // that's uncovered.
 pub fn Plan.checked(airport: Airport, assignments: [Assignment?]) -> Plan fails Violation {
-  require assignments.size == airport.flights.size
-
   // The plan is for this airport, and has each of its flights with the assignment that was given.
   claim if succeeds {
     result.chutes == airport.chutes
@@ -56,10 +56,15 @@ pub fn Plan.checked(airport: Airport, assignments: [Assignment?]) -> Plan fails 
   }
 
   // A plan is refused if it breaks a rule, and for no other reason.
-  spec proposed = pair_up(airport.flights, assignments)
-  claim succeeds == rules.are_all_kept(airport, proposed)
-  claim if fails violation { is_real(violation, airport, proposed) }
+  claim if assignments.size == airport.flights.size {
+    proposed = pair_up(airport.flights, assignments)
+    succeeds == rules.are_all_kept(airport, proposed)
+      and if fails violation { is_real(violation, airport, proposed) }
+  } else {
+    fails :not_one_for_each_flight
+  }
 
+  if assignments.size != airport.flights.size { fail :not_one_for_each_flight }
   departures = pair_up(airport.flights, assignments)
   check_rules(airport, departures)
   Plan { chutes: airport.chutes, early_store: airport.early_store, departures }

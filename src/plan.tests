@@ -13,7 +13,7 @@ fn violation(airport: Airport, assignments: [Assignment?]) -> Violation? {
 
 test "a list with an assignment too few or too many is refused" {
   airport = airport_of([chute()], [flight("BA", "05:00-07:00")])
-  expect violation(airport, List.filled(each(0, 2), none)) is not none
+  expect violation(airport, List.filled(each(0, 2), none)) == :not_one_for_each_flight
 }
 
 test "whatever a person puts in the list, it gets a plan or a violation" (
