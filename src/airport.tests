@@ -49,6 +49,12 @@ test "a mistake in a file is refused, with its place" {
   expect refusal("leased_to", "leased").contains("leased")
 }
 
+// By 07:01 its chutes may be open for the next flight.
+test "a flight's bags may arrive in the minute before it closes, and no later" {
+  expect refusal("06:30", "07:00") == "accepted"
+  expect refusal("06:30", "07:01") != "accepted"
+}
+
 test "an airport that's built in code is refused as a file would be" {
   Airport { chutes, flights, .. } = Airport.read(sample)
   stray = Chute { id: "B1", row: "B", max_bags: 1 }
