@@ -1,5 +1,5 @@
 // A plan that keeps the rules. There's no way to make one that doesn't.
-import ./airport { Airport, Bags, Category, Chute, Flight, has_clear_names }
+import ./airport { Airport, Arrival, Bags, Category, Chute, Flight, has_clear_names }
 import ./audit
 import ./clock { Minute }
 import ./departure { Assignment, Departure }
@@ -135,6 +135,17 @@ pub proof fn kept_apart_means_alone(plan: Plan, departure: Departure, category: 
   claim if departure.assignment is some(given) {
     every load in given.loads {
       load.of(category) == 0 or load.of(category) == load.local + load.transfer + load.priority
+    }
+  }
+}
+
+// No bag is sent to a chute that has closed. It reaches the chutes as it arrives, or else from the
+// store as they open.
+pub proof fn bags_find_their_chutes_open(plan: Plan, departure: Departure, arrival: Arrival) {
+  require plan.departures.has(departure), departure.flight.bags.has(arrival)
+  claim if departure.assignment is some(given) {
+    every chute in given.first_chute..given.end_chute() {
+      rules.is_served_by(departure, chute, max(Int(arrival.at), Int(given.opens)))
     }
   }
 }
