@@ -15,8 +15,8 @@
 1. A chute never serves more flights or more bags at once than its limits allow.
 2. A leased chute is lent only while its own airline doesn't need it.
 3. A flight's opening is delayed only while the early bag store can hold everything that's waiting.
-4. No flight is forgotten. Either every one of its bags has a place on neighboring chutes, or the
-   flight is listed as uncovered.
+4. No flight is forgotten. Either every one of its bags has a place on neighboring chutes while
+   they're open, or the flight is listed as uncovered.
 5. Bags of different categories share a chute only if the plan says so and the flight permits it.
 6. A flight's chutes open no earlier than usual and no later than it can bear, and close on time.
 7. Handlers are told just what the plan says, and an id stands for one chute or one flight.
@@ -31,6 +31,6 @@
 - Of places that cost the same points, a flight takes its airline's chutes first, then common ones, and
   borrowed ones last. It may share a chute while another stands empty.
 - An airport, from a file or from code, is refused if it has two chutes or two flights with one id, a
-  row whose chutes aren't listed together, or bags that arrive after their flight closes. So is a file
-  with an unknown field.
+  row whose chutes aren't listed together, or bags that arrive in or after the minute when their flight
+  closes. So is a file with an unknown field.
 - Ids are compared exactly, so `A1` and `a1` are two chutes.

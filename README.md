@@ -56,7 +56,7 @@ flights, and 20 seconds for 1,500.
 | - `opens`, `closes` | The usual hours of its chutes |
 | - `latest_opening` | The latest that they may open. By default it's halfway to closing |
 | - `keep_apart` | Categories that must never be merged, if any |
-| - `bags` | `count` bags arrive `at` a time. `category` is `local` (the default), `transfer` or `priority` |
+| - `bags` | `count` bags arrive `at` a time, before `closes`. `category` is `local` (the default), `transfer` or `priority` |
 
 ## The library
 It does no input or output. Add it to your project with `stet add DIR airport/chutes`, where DIR is
@@ -113,7 +113,7 @@ in which no two chutes or flights have one id, and each row's chutes are listed 
 **Proved of every plan.** It has each of the airport's flights, covered or not. If the store is ever
 too full, it would be just as full with no delays. No other airline is in an airline's area while one
 of its flights is due and uncovered. A category that's kept apart is never mixed with the flight's
-other bags.
+other bags. A covered flight's bags all reach its chutes while they're open.
 
 **Proved of the `Report` of every plan.**
 - It lists each of the plan's flights once, as covered or uncovered, and no others. Each list is in

@@ -37,7 +37,7 @@ pub data Flight {
   where opens < closes, "must open before it closes",
     opens <= (latest_opening else opens) < closes,
     "must have its latest_opening at or after opens, and before closes",
-    bags.all(arrival => arrival.at <= closes), "expects bags after it closes"
+    bags.all(arrival => arrival.at < closes), "must expect all its bags before it closes"
 
 // Handlers go by these names, so one that stood for two things would send them to the wrong place.
 pub data Airport { early_store: Bags, chutes: List<Chute>, flights: List<Flight> }

@@ -41,7 +41,8 @@ test "a mistake in a file is refused, with its place" {
   expect refusal("08:00", "06:00") == `"flights[1]": must open before it closes`
   expect refusal("06:15", each("05:59", "08:00"))
     == `"flights[1]": must have its latest_opening at or after opens, and before closes`
-  expect refusal("06:30", "07:02") == `"flights[0]": expects bags after it closes`
+  expect refusal("06:30", each("07:01", "07:02"))
+    == `"flights[0]": must expect all its bags before it closes`
   expect refusal("04:30", "4.30")
     == `"flights[0].bags[0].at": must be a time such as 06:30, 00:30+1 or 23:10-1`
   expect refusal("20}", "-1}") == `"flights[0].bags[0].count": must be 0 to 4294967295`

@@ -61,7 +61,7 @@ pub fn small_airport(seed: Int, chute_count: Size, flight_count: Size) -> Airpor
     closes = opens + rng.between(1, 5)
     var bags = List<Arrival>()
     for _ in 0..rng.below(5) {
-      minute = Minute(rng.between(opens - 2, closes))
+      minute = Minute(min(rng.between(opens - 2, closes), closes - 1))
       bags.push(Arrival { at: minute, category: Category.all[rng.below(3)], count: rng.below(4) })
     }
 
