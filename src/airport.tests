@@ -50,6 +50,15 @@ test "a mistake in a file is refused, with its place" {
   expect refusal("leased_to", "leased").contains("leased")
 }
 
+test "an id is refused if the sheet would show it as another, or as nothing" {
+  id = each("", " ", "A1 ", " A1", `A1\u200b`, `A1\u00a0`, `A\u0001`, `A\n1`)
+  expect refusal(each(`"A3"`, `"U22"`), `"` + id + `"`) != "accepted"
+}
+
+test "an id may have spaces inside it, and be in any script" {
+  expect refusal(each("A3", "U22"), each("Pier B/12", "a1", "Süd-3", "成田1")) == "accepted"
+}
+
 // By 07:01 its chutes may be open for the next flight.
 test "a flight's bags may arrive in the minute before it closes, and no later" {
   expect refusal("06:30", "07:00") == "accepted"
