@@ -1,5 +1,6 @@
 // A report is proved to say what its plan does. These check that printing it loses nothing.
 import ../chutes { make_plan }
+import ./airport { Airport }
 import ./samples { small_airport, time }
 
 // Splits one of the sheet's tables into rows, and cuts each row where a heading starts.
@@ -119,6 +120,32 @@ test "the sheet and the JSON read back as the report" {
   expect read_sheet(report.sheet(), airport.early_store) == report
   expect report.sheet().contains("OVERFULL") == (report.store.peak > airport.early_store)
   expect json.decode_strict<Report>(report.json()) == report
+}
+
+// Returns what a reader sees in a cell, which leaves out its padding and whatever is invisible.
+fn as_seen(cell: Str) -> Text {
+  var seen = ""
+  for char in cell.chars {
+    if not unicode.is_default_ignorable(char) { seen.push_char(char) }
+  }
+
+  Text(unicode.trim(seen))
+}
+
+test "handlers see any id that's accepted just as it was given" (drawn: Text, last: Char) {
+  id = each(drawn, "A{last}", "{last}A")
+  quoted = json.encode(id)
+  source = `{"early_store": 0, "chutes": [{"max_bags": 1, "id": `
+    + quoted
+    + `}], "flights": [`
+    + `{"airline": "BA", "opens": "05:00", "closes": "07:00", "bags": [], "id": `
+    + quoted
+    + `}]}`
+  airport = Airport.read(source) catch _ { return }
+
+  row = Report.of(make_plan(airport)).sheet().lines()[1].trim_suffix("none expected")
+  names = row.split_text("  05:00  07:00   ").map(as_seen)
+  expect not id.is_empty() and names == [id, id]
 }
 
 test "the JSON reads back whatever the names and numbers" (report: Report) {
