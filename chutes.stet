@@ -15,6 +15,7 @@ pub type Chute = airport.Chute
 pub type Flight = airport.Flight
 pub type Arrival = airport.Arrival
 pub type Category = airport.Category
+pub type Id = airport.Id
 pub type Airline = airport.Airline
 pub type Bags = airport.Bags
 pub type Limit = airport.Limit

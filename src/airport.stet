@@ -1,5 +1,6 @@
 // What the planner is given: the chutes, the flights and the size of the early bag store.
 import json { Json }
+import unicode
 import ./clock { Minute }
 
 pub type Bags = Int where 0 <= it <= 0xffff_ffff  // The limit only keeps totals from overflowing.
@@ -12,10 +13,21 @@ fn is_airline_code(text: Str) -> Bool {
   not text.is_empty() and text.bytes.all(byte => byte is 'A'..='Z' | '0'..='9')
 }
 
+// Handlers read ids off a sheet, where "A1 " would look like "A1", and "" like nothing at all.
+pub type Id = Text where is_legible(it), "must be visible characters, with no space at either end"
+
+fn is_legible(text: Str) -> Bool {
+  not text.is_empty()
+    and text == text.trim()
+    and text.chars.all(
+      char => unicode.is_printable(char) and not unicode.is_default_ignorable(char)
+    )
+}
+
 pub type Category = local | transfer | priority
 
 pub data Chute {
-  id: Text,
+  id: Id,
   row: Text = "",  // Two chutes are neighbors if they're listed one after the other in one row.
   max_flights: Limit = 1,
   max_bags: Limit,
@@ -26,7 +38,7 @@ pub data Chute {
 pub data Arrival { at: Minute, category: Category = :local, count: Bags }
 
 pub data Flight {
-  id: Text,
+  id: Id,
   airline: Airline,
   opens: Minute,  // This is the usual time, which a plan may delay.
   closes: Minute,

@@ -52,7 +52,8 @@ test "a mistake in a file is refused, with its place" {
 
 test "an id is refused if the sheet would show it as another, or as nothing" {
   id = each("", " ", "A1 ", " A1", `A1\u200b`, `A1\u00a0`, `A\u0001`, `A\n1`)
-  expect refusal(each(`"A3"`, `"U22"`), `"` + id + `"`) != "accepted"
+  expect refusal(each(`"A3"`, `"U22"`), `"` + id + `"`)
+    .ends_with(`.id": must be visible characters, with no space at either end`)
 }
 
 test "an id may have spaces inside it, and be in any script" {

@@ -2,7 +2,7 @@
 import json { Json }
 import printf
 import unicode
-import ./airport { Airline, Category, Chute }
+import ./airport { Airline, Category, Chute, Id }
 import ./audit
 import ./clock { Minute }
 import ./departure { Departure, Load }
@@ -49,6 +49,11 @@ pub fn Report.of(plan: Plan) -> Report {
   claim faithful.lists_the_airlines(result.airlines, plan)
   claim faithful.tells_of_store(result.store, plan)
   claim result.needs_attention() == not faithful.is_all_well(plan)
+  claim every id: Id {
+    result.flights.count(entry => entry.flight == id)
+        + result.uncovered.count(entry => entry.flight == id)
+      == plan.departures.count(one => one.flight.id == id)
+  }
 
   Report {
     flights: covered_flights(plan),
@@ -65,7 +70,7 @@ pub fn Report.needs_attention(self) -> Bool {
 
 fn covered_flights(plan: Plan) -> List<Covered> {
   claim faithful.lists_the_covered(result, plan)
-  claim every id: Text {
+  claim every id: Id {
     result.count(entry => entry.flight == id)
       == plan.departures.count(one => one.flight.id == id and one.assignment is not none)
   }
@@ -85,7 +90,7 @@ fn covered_flights(plan: Plan) -> List<Covered> {
 
 fn uncovered_flights(plan: Plan) -> List<Uncovered> {
   claim faithful.lists_the_uncovered(result, plan)
-  claim every id: Text {
+  claim every id: Id {
     result.count(entry => entry.flight == id)
       == plan.departures.count(one => one.flight.id == id and one.assignment is none)
   }

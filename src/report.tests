@@ -122,6 +122,14 @@ test "the sheet and the JSON read back as the report" {
   expect json.decode_strict<Report>(report.json()) == report
 }
 
+test "a report that's built by hand can't put control characters on the sheet" {
+  var report = Report.of(make_plan(small_airport(0, 3, 9), 0))
+  report.flights[0].flight = "\u{1b}"
+  report.flights[0].chutes[0].chute = "\u{1b}"
+  report.uncovered[0].flight = "\u{1b}"
+  expect not report.sheet().has(0x1b)
+}
+
 // Returns what a reader sees in a cell, which leaves out its padding and whatever is invisible.
 fn as_seen(cell: Str) -> Text {
   var seen = ""

@@ -11,7 +11,7 @@ pub fn chute(
   leased_to: Airline? = none,
   row: Str = "",
 ) -> Chute {
-  Chute { id: "", row, max_flights, max_bags, leased_to }
+  Chute { id: "C", row, max_flights, max_bags, leased_to }
 }
 
 // `hours` is as in "05:00-07:00". All the bags arrive at the usual opening time.

@@ -75,7 +75,10 @@ test "a name can't put control characters on the sheet" with scenarios {
   with_tool(() => {
     input = crowded.replace("LH3", `\u001b`).replace("BA1", `\u001b` + "x").replace("A2", `\u001b`)
     run = run_command("", input: input)
-    expect run.exit_code == 1 and not run.stdout.has(0x1b)
+    expect run == CommandResult {
+      exit_code: 2,
+      stderr: "chutes: \"chutes[1].id\": must be visible characters, with no space at either end\n",
+    }
   })
 }
 
