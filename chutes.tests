@@ -39,6 +39,12 @@ test "a chute is used again once it closes, and shared if its limits allow" {
   expect planned([limited], three).count(line => line == "uncovered") == 1
 }
 
+test "one flight's priority bags aren't put with another's local bags while chutes stand empty" {
+  strict = Flight { ..flight("BA", "05:00-07:00", 80, 0, 8), keep_apart: [:priority] }
+  lines = planned(List.filled(4, chute(100, 2)), [strict, flight("U2", "05:00-07:00", 70, 10)])
+  expect lines.sorted() == ["05:00 separate 0..2", "05:00 separate 2..4"]
+}
+
 test "an airline uses its own area first" {
   expect planned([chute(), chute(leased_to: "BA")], [flight("BA", "05:00-07:00")])
     == ["05:00 separate 1..2"]
