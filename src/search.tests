@@ -109,6 +109,38 @@ test "that holds when a merge and a delay cost the same" {
   expect_no_better_place(small_airport(3928, 4, 5), 10)
 }
 
+// Says whether another flight is ever on one of this flight's chutes along with it.
+fn has_company(flights: [Flight], assignments: [Assignment?], at: Size) -> Bool {
+  given = assignments[at] else return false
+  any other in 0..flights.size {
+    other != at
+      and assignments[other] is some(theirs)
+      and max(given.first_chute, theirs.first_chute) < min(given.end_chute(), theirs.end_chute())
+      and max(given.opens, theirs.opens) < min(flights[at].closes, flights[other].closes)
+  }
+}
+
+test "no flight shares a chute if it could do as well on empty ones" (seed: Int, step: Step) {
+  airport = slowed(small_airport(seed, 6, 5), step)
+  var assignments = propose(airport, 1)
+  for at, flight in airport.flights {
+    if not has_company(airport.flights, assignments, at) { continue }
+    held = copy assignments[at] else panic("it's on a chute")
+    for choice in all_assignments(airport, flight, step) {
+      other = choice else continue
+      if (model_rank(airport, flight, held), held.loads.size)
+          < (model_rank(airport, flight, other), other.loads.size) {
+        continue
+      }
+
+      assignments[at] = other
+      expect has_company(airport.flights, assignments, at) or not is_allowed(airport, assignments)
+    }
+
+    assignments[at] = held
+  }
+}
+
 // The minutes between the times in a test's timetable. A flight gains nothing by opening in
 // between.
 type Step = Int where it == 1 or it == 10
