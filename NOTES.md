@@ -29,7 +29,8 @@
   of different airlines unless one of them leases it, whatever their `keep_apart` says.
 - Each category lies on one unbroken stretch of a flight's chutes, and fills a chute before the next.
 - Of places that cost the same points, a flight takes its airline's chutes first, then common ones, and
-  borrowed ones last. It may share a chute while another stands empty.
+  borrowed ones last. It only shares a chute if having all its chutes to itself would be worse in one
+  of those ways, or would take more chutes.
 - An airport, from a file or from code, is refused if it has two chutes or two flights with one id, a
   row whose chutes aren't listed together, or bags that arrive in or after the minute when their flight
   closes. So is a file with an unknown field.

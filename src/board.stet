@@ -124,6 +124,13 @@ pub fn Board.users(self, chutes: [Size], from: Minute, until: Minute) -> List<Si
   found.keys()
 }
 
+// Says whether another flight is ever on one of this flight's chutes along with it.
+pub fn Board.is_sharing(self, flight: Size) -> Bool {
+  given = @assignments[flight] else return false
+  chutes = positions(given.first_chute, given.end_chute())
+  @users(chutes, given.opens, @airport.flights[flight].closes).size > 1
+}
+
 // Returns the flights whose loans would have to end if this one were no longer at home.
 pub fn Board.dependents(self, flight: Size) -> List<Size> {
   if not @is_home[flight] { return [] }

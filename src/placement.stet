@@ -3,12 +3,13 @@ import ./board { Board }
 import ./clock { Minute }
 import ./departure { Assignment }
 import ./fairness
-import ./packing { Arrangement }
+import ./packing { Arrangement, Room }
 
 // Lets the search vary its choices.
 pub data Leaning {
   skipped_merges: Size = 0,  // Passing over the mildest leaves more room for other flights.
   near: Size = 0,            // Of places that are equally good, take the one nearest to this chute.
+  is_alone: Bool = false,    // Only take chutes that no other flight is on at the time.
   detour: Detour? = none,
 }
 
@@ -31,7 +32,7 @@ pub fn best_for(board: Board, flight: Size, leaning: Leaning) -> Assignment? {
       latest = Minute(min(Int(latest), Int(wanted.opens) + spare))
     }
 
-    opens = earliest_fit(board, flight, arrangement, latest) else continue
+    opens = earliest_fit(board, flight, arrangement, latest, leaning) else continue
     offered = best_run(board, flight, arrangement, opens, leaning)
     if is_better(board, flight, offered, best) { best = offered }
   }
@@ -40,25 +41,51 @@ pub fn best_for(board: Board, flight: Size, leaning: Leaning) -> Assignment? {
 }
 
 // Opening later never leaves a flight less room, so this can be a binary search.
-fn earliest_fit(board: Board, flight: Size, arrangement: Arrangement, latest: Minute) -> Minute? {
+fn earliest_fit(
+  board: Board,
+  flight: Size,
+  arrangement: Arrangement,
+  latest: Minute,
+  leaning: Leaning,
+) -> Minute? {
   var too_early = board.airport.flights[flight].opens, late_enough = latest
-  if fits(board, flight, arrangement, too_early) { return too_early }
-  if not fits(board, flight, arrangement, late_enough) { return none }
+  if fits(board, flight, arrangement, too_early, leaning) { return too_early }
+  if not fits(board, flight, arrangement, late_enough, leaning) { return none }
   while late_enough - too_early > 1 {
     middle = too_early + (late_enough - too_early) / 2
-    if fits(board, flight, arrangement, middle) { late_enough = middle } else { too_early = middle }
+    if fits(board, flight, arrangement, middle, leaning) {
+      late_enough = middle
+    } else {
+      too_early = middle
+    }
   }
 
   late_enough
 }
 
-fn fits(board: Board, flight: Size, arrangement: Arrangement, opens: Minute) -> Bool {
-  rooms = board.rooms(flight, opens)
+fn fits(
+  board: Board,
+  flight: Size,
+  arrangement: Arrangement,
+  opens: Minute,
+  leaning: Leaning,
+) -> Bool {
+  rooms = rooms_for(board, flight, opens, leaning)
   any first_chute in 0..rooms.size {
     rooms[first_chute] is not none and arrangement.layouts.any(layout => {
       layout.width(rooms[first_chute..board.row_ends[first_chute]]) is not none
     })
   }
+}
+
+// Returns what each chute could take of the flight, leaving out any that it won't share.
+fn rooms_for(board: Board, flight: Size, opens: Minute, leaning: Leaning) -> List<Room> {
+  rooms = board.rooms(flight, opens)
+  if not leaning.is_alone { return rooms }
+  closes = board.airport.flights[flight].closes
+  List.filled_by(rooms.size, at => {
+    if board.users([at], opens, closes).is_empty() { rooms[at] } else { none }
+  })
 }
 
 // Of the chutes that a flight takes, this counts those that are borrowed, those that are outside
@@ -111,7 +138,7 @@ fn best_run(
   opens: Minute,
   leaning: Leaning,
 ) -> Assignment? {
-  rooms = board.rooms(flight, opens)
+  rooms = rooms_for(board, flight, opens, leaning)
   var best: Candidate? = none
   for first_chute, room in rooms {
     if room is none { continue }

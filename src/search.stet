@@ -23,6 +23,7 @@ pub fn propose(airport: Airport, effort: Size) -> List<Assignment?> {
   pursue(edit fuller, :coverage, flights, effort, edit rng)
   if fuller.ledger.score() < board.ledger.score() { board = fuller }
   pursue(edit board, :best_score, flights, effort, edit rng)
+  spread_out(edit board, flights)
   board.assignments
 }
 
@@ -111,6 +112,32 @@ fn improve(edit board: Board, flight: Size, near: Size) -> Bool {
   is_better = placement.is_better(board, flight, offered, held)
   if (if is_better { offered } else { held }) is some(given) { board.assign(flight, given) }
   is_better
+}
+
+// The search packs flights together to leave room for others. Once it's over, those that share
+// chutes take any that are still empty, which may in turn let others do better.
+fn spread_out(edit board: Board, flights: [Size]) {
+  loop {
+    var has_changed = false
+    for flight in flights {
+      if move_apart(edit board, flight) { has_changed = true }
+    }
+
+    if not has_changed { return }
+    settle(edit board, flights, 0)
+  }
+}
+
+// Moves a flight that shares a chute to chutes of its own, and returns whether there were any that
+// are as good. So a flight that's at home stays there, and no loan has to end.
+fn move_apart(edit board: Board, flight: Size) -> Bool {
+  if not board.is_sharing(flight) { return false }
+
+  held = board.release(flight)
+  offered = placement.best_for(board, flight, Leaning { is_alone: true })
+  is_as_good = not placement.is_better(board, flight, held, offered)
+  if (if is_as_good { offered } else { held }) is some(given) { board.assign(flight, given) }
+  is_as_good
 }
 
 // Clears a stretch of chutes for a flight, and places it and those that were there again.
