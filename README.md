@@ -39,6 +39,7 @@ flights, and 20 seconds for 1,500.
 | 1 | A plan was printed, but a flight is uncovered, or early bags overfill the store |
 | 2 | The input or an option is wrong |
 | 3 | The plan couldn't be written |
+| 141 | Whatever was reading the plan closed the pipe |
 
 ## The input
 [examples/morning.json](examples/morning.json) uses every field. Times are written `06:30`, with
@@ -124,15 +125,17 @@ other bags. A covered flight's bags all reach its chutes while they're open.
 - Each airline that has flights is listed once, with the right totals.
 - The store's peak is the most that it holds at any minute, and is given with the first such minute.
 
-**Proved of the command.** If `Airport.read` accepts the input, it plans that airport with the effort
-that was asked for. It exits with 3 if the output was lost. Otherwise it prints just that plan's
-report, and exits with 0 if every flight is covered and the store is never too full, and with 1 if not.
-That proof stops at `Report.sheet` and `Report.json`, and doesn't cover the text that they make.
+**Proved of the command.** Once its options are accepted, it either makes a plan, or prints nothing on
+standard output and exits with 2. If `Airport.read` accepts the input, it plans that airport with the
+effort that was asked for. It exits with 3 if a write fails, though a closed pipe ends it before then.
+Otherwise it prints just that plan's report, in the form that was asked for, and exits with 0 if every
+flight is covered and the store is never too full, and with 1 if not. That proof stops at
+`Report.sheet` and `Report.json`, and doesn't cover the text that they make.
 
 **Only tested.**
 - That the search passes the check, covers flights and spreads compromises fairly. Its plans for some
   800 small airports are compared with the best there are. On drawn airports, no one flight could give
   up less or borrow less with the others left in place.
-- Reading the input and the options, and exit code 2.
-- The text of the sheet and the JSON, and that `--json` chooses between them. Both are read back and
-  compared with the report. test/hub.py checks the JSON for a day of 1,500 flights against the rules.
+- Reading the input and the options, and exit code 2 for a wrong option.
+- The text of the sheet and the JSON. Both are read back and compared with the report. test/hub.py
+  checks the JSON for a day of 1,500 flights against the rules.

@@ -30,6 +30,20 @@ fn main() -> u8 {
 
   claim after Airport.read(_) returned _ { chutes.make_plan returned _ }
 
+  // Once it has its options, it either makes a plan, or prints nothing and exits with 2.
+  claim after cli.read<Options>(_, _, _, _, _) returned _ {
+    chutes.make_plan returned _ or (result == 2 and io.printed() == "")
+  }
+
+  // It only makes the JSON if that was asked for, and the sheet if it wasn't.
+  claim before Report.json(_) {
+    any cli.read<Options>(_, _, _, _, _) returned asked { asked.json }
+  }
+
+  claim before Report.sheet(_) {
+    any cli.read<Options>(_, _, _, _, _) returned asked { not asked.json }
+  }
+
   // Unless output was lost, it printed that plan's report and nothing else, and the exit code says
   // whether all is well.
   claim every chutes.make_plan(_, _) returned plan {
