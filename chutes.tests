@@ -125,6 +125,12 @@ test "flights move aside to make a run of neighbors" {
     == ["05:00 separate 2..3", "06:00 separate 0..2"]
 }
 
+test "a small flight leaves the chute that fits it best, and shares one with a large flight" {
+  flights = [flight("BA", "07:00-09:00", 30), flight("BA", "07:00-10:00", 100)]
+  expect planned([chute(90, 2), chute(40)], flights)
+    == ["07:00 separate 0..1", "07:00 separate 0..2"]
+}
+
 test "an airline takes its chutes back from a borrower to cover its own flights" {
   area = [chute(leased_to: "BA"), chute(leased_to: "BA")]
   flights = [flight("U2", "04:00-08:00"), flight("BA", "05:00-07:00"), flight("BA", "06:00-08:00")]
