@@ -225,6 +225,46 @@ test "uncovered flights don't push each other out in a circle" {
   expect_the_best_plan(small_airport(1851, 4, 4))
 }
 
+// Draws a plan first, and then gives each chute just the limits that the plan needs.
+fn airport_built_around_a_plan(seed: Int, chute_count: Size, flight_count: Size) -> Airport {
+  var rng = random.new(seed)
+  var flights = List<Flight>()
+
+  // For each chute and each hour, these are the loads of the flights that are on it.
+  var loads = List.filled(chute_count, List.filled(5, List<Int>()))
+  for _ in 0..flight_count {
+    opens = rng.below(3)
+    closes = opens + rng.between(1, 3)
+    first_chute = rng.below(chute_count)
+    var total = 0
+    for at in first_chute..min(chute_count, first_chute + rng.between(1, 3)) {
+      bags = 10 * rng.between(1, 6)
+      for hour in opens..closes { loads[at][hour].push(bags) }
+      total += bags
+    }
+
+    flights.push(samples.flight("AA", "0{opens}:00-0{closes}:00", total))
+  }
+
+  chutes = loads.map(
+    hours => samples.chute(
+      max(1, hours.map(hour => hour.sum()).max() else 0),
+      max(1, hours.map(hour => hour.size).max() else 0),
+    )
+  )
+  airport_of(chutes, flights)
+}
+
+test "the search covers every flight on these airports, which were built around a plan" {
+  set_time_limit(120s)
+  (chutes, flights) = each((2, 2), (3, 2), (3, 3), (4, 4))
+  missed = positions(0, 500).filter(seed => {
+    propose(airport_built_around_a_plan(seed, chutes, flights), default_effort).has(none)
+  })
+
+  expect missed == []
+}
+
 // Each chute is given a day of flights that it could serve by itself, if they merged everything.
 fn airport_with_just_enough(seed: Int) -> Airport {
   var rng = random.new(seed)
