@@ -87,7 +87,7 @@ uncovered flight counts as 240.
 
 The search isn't exhaustive, so on a tight day more effort may cover a flight that less left out. On
 10,000 drawn airports of up to four chutes and four flights, it always covered as many flights as
-possible, and in all but 10 it found the best plan. It tries fewer kinds of move when more than 15
+possible, and in all but 8 it found the best plan. It tries fewer kinds of move when 20 or more
 flights are uncovered. It also fills a chute before it takes the next, so it can miss a plan that
 needs one left part full. The same input and effort always give the same plan. [NOTES.md](NOTES.md)
 has the finer rules.

@@ -45,13 +45,17 @@ fn pursue(edit board: Board, goal: Goal, flights: [Size], rounds: Size, edit rng
     // In a fixed order, the same few flights could push each other out in a circle, forever.
     rng.shuffle(edit needy)
     for flight in needy {
-      for count in 0..max(goal.attempts, least_attempts_per_round / needy.size) {
-        if not needs_help(board, goal, flight) { continue }
-
-        // Most detours lead nowhere, so they only get attempts that there's time to spare for.
-        has_detours = count >= goal.attempts and rng.chance(0.25)
-        attempt(edit board, goal, flight, has_detours, edit rng)
+      for _ in 0..goal.attempts {
+        if needs_help(board, goal, flight) { attempt(edit board, goal, flight, false, edit rng) }
       }
+    }
+
+    // Spare attempts go to whichever flights need help by now, since one that was helped may only
+    // have changed places with another. Only these take detours, most of which lead nowhere.
+    for _ in needy.size * goal.attempts..least_attempts_per_round {
+      flight = rng.choice(flights.filter(one => needs_help(board, goal, one))) else break
+      has_detours = rng.chance(0.25)
+      attempt(edit board, goal, flight, has_detours, edit rng)
     }
   }
 

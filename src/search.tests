@@ -294,7 +294,7 @@ fn airport_with_just_enough(seed: Int) -> Airport {
   Airport { early_store: 0, chutes, flights }
 }
 
-// The default effort misses a flight or two on about one such day in nine.
+// The default effort misses a flight or two on about one such day in 150.
 test "given time, the search covers every flight on these days with just enough chutes" {
   set_time_limit(120s)
   expect not propose(airport_with_just_enough(each(0..10)), 400).has(none)
