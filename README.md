@@ -31,7 +31,7 @@ Early bag store: peak 35 of 60 at 06:05
 
 It reads standard input if no file is named. `--json` prints the plan as JSON. `--effort N` sets how
 many rounds it searches for, which is 40 by default. A crowded day takes about a second for 300
-flights, and 20 seconds for 1,500.
+flights, 20 seconds for 1,500 and 110 for 3,000. It takes longer when far too few chutes are listed.
 
 | Exit code | Meaning |
 |-|-|
@@ -56,7 +56,7 @@ flights, and 20 seconds for 1,500.
 | - `id`, `airline` | |
 | - `opens`, `closes` | The usual hours of its chutes |
 | - `latest_opening` | The latest that they may open. By default it's halfway to closing |
-| - `keep_apart` | Categories that must never be merged, if any |
+| - `keep_apart` | Categories that must never be merged with its other bags, if any |
 | - `bags` | `count` bags arrive `at` a time, before `closes`. `category` is `local` (the default), `transfer` or `priority` |
 
 ## The library
@@ -73,7 +73,8 @@ fn uncovered_flights(source: [u8]) -> List<Text> {
 ```
 
 To build an `Airport` in code, call `Airport.checked(early_store, chutes, flights)`, which fails if an
-id is repeated or a row is split. A record with such a mistake panics as it's built or edited.
+id is repeated or a row is split. A record with such a mistake panics as it's built or edited, and so
+does a `Flight` or a `Chute` that a file couldn't hold. So read outside data with `Airport.read`.
 
 `plan.departures` has each flight's assignment. `Plan.checked(airport, assignments)` takes assignments
 that a person has edited, and returns a `Plan` or fails with a rule that they break, and where. It
@@ -97,12 +98,12 @@ The proofs are about calls that return. None says that a call can't panic or run
 
 **Checked on every call, by a check that's proved.** The search itself isn't proved. Its answer goes
 through `Plan.checked`, and the program would stop rather than give out a plan that failed. That check
-is proved to accept exactly the plans in which, at every minute:
+is proved to accept exactly the plans that have one item for each flight and in which, at every minute:
 - No chute serves more flights or bags than its limits allow.
 - No chute is lent while its airline needs it, in the sense that NOTES.md gives.
 - While any opening is being delayed, the store holds all the bags that are waiting.
-- Each covered flight opens within its limits, has all its bags on neighboring chutes, and mixes
-  categories only by a merge that it permits.
+- Each covered flight opens within its limits, has all its bags on neighboring chutes, and mixes its
+  own categories only by a merge that it permits. Flights that share a chute may mix theirs freely.
 
 When it refuses a plan, the rule that it names is proved to be broken by the flight, on the chute or at
 the minute that it names. A plan that covers no flights keeps all of these rules, so they don't show
@@ -134,8 +135,11 @@ flight is covered and the store is never too full, and with 1 if not. That proof
 
 **Only tested.**
 - That the search passes the check, covers flights and spreads compromises fairly. Its plans for some
-  800 small airports are compared with the best there are. On drawn airports, no one flight could give
-  up less or borrow less with the others left in place.
+  800 small airports are compared with the best there are. It covers every flight on 2,000 more that
+  were built around a full plan. On drawn airports, no one flight could give up less, borrow less or
+  stop sharing at no cost, with the others left in place.
 - Reading the input and the options, and exit code 2 for a wrong option.
-- The text of the sheet and the JSON. Both are read back and compared with the report. test/hub.py
-  checks the JSON for a day of 1,500 flights against the rules.
+- The text of the sheet and the JSON. Both are read back and compared with the report, and any id
+  that's accepted reads as itself. test/hub.py checks the JSON for a day of 1,500 flights against the
+  rules.
+- That another project can add the library and use it.

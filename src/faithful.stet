@@ -129,7 +129,8 @@ pub proof fn each_flight_is_listed_once(plan: Plan, departure: Departure) {
   prove plan.departures.count(one => one.flight.id == id) == 1
 }
 
-// A handler only finds two kinds of bag in a chute if the report says that they may be merged.
+// A handler only finds two kinds of one flight's bags in a chute if the report says that they may
+// be merged. Another flight on the same chute may bring any kind.
 pub proof fn no_mix_is_a_surprise(plan: Plan, one: Category, other: Category) {
   require one != other
   claim every entry in Report.of(plan).flights {
