@@ -56,6 +56,10 @@ test "an id is refused if the sheet would show it as another, or as nothing" {
     .ends_with(`.id": must be visible characters, with no space at either end`)
 }
 
+test "an id is refused if it would read as several of the sheet's columns" {
+  expect refusal("U22", "a  05:00  07:00   a") != "accepted"
+}
+
 test "an id may have spaces inside it, and be in any script" {
   expect refusal(each("A3", "U22"), each("Pier B/12", "a1", "Süd-3", "成田1")) == "accepted"
 }
