@@ -41,5 +41,6 @@
 - An airport, from a file or from code, is refused if it has two chutes or two flights with one id, a
   row whose chutes aren't listed together, or bags that arrive in or after the minute when their flight
   closes. So is a file with an unknown field.
-- An id is refused if it's empty, has a space at either end, or has a control or invisible character.
-  Otherwise ids are compared exactly, so `A1`, `a1` and an `A1` with a Cyrillic A are three chutes.
+- An id is refused if it's empty, has a space at either end or two in a row, or has a control or
+  invisible character. Otherwise ids are compared exactly, so `A1`, `a1` and an `A1` with a Cyrillic A
+  are three chutes.

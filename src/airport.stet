@@ -13,12 +13,11 @@ fn is_airline_code(text: Str) -> Bool {
   not text.is_empty() and text.bytes.all(byte => byte is 'A'..='Z' | '0'..='9')
 }
 
-// Handlers read ids off a sheet, where "A1 " would look like "A1", and "" like nothing at all.
-pub type Id = Text where is_legible(it), "must be visible characters, with no space at either end"
+// Handlers read ids off a sheet, where "A1 " would look like "A1", and "A  1" like two columns.
+pub type Id = Text where is_legible(it), "must be visible words, with one space between them"
 
 fn is_legible(text: Str) -> Bool {
-  not text.is_empty()
-    and text == text.trim()
+  text.split(' ').all(word => not word.is_empty())
     and text.chars.all(
       char => unicode.is_printable(char) and not unicode.is_default_ignorable(char)
     )

@@ -53,7 +53,7 @@ test "a mistake in a file is refused, with its place" {
 test "an id is refused if the sheet would show it as another, or as nothing" {
   id = each("", " ", "A1 ", " A1", `A1\u200b`, `A1\u00a0`, `A\u0001`, `A\n1`)
   expect refusal(each(`"A3"`, `"U22"`), `"` + id + `"`)
-    .ends_with(`.id": must be visible characters, with no space at either end`)
+    .ends_with(`.id": must be visible words, with one space between them`)
 }
 
 test "an id is refused if it would read as several of the sheet's columns" {

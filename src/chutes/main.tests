@@ -77,7 +77,7 @@ test "a name can't put control characters on the sheet" with scenarios {
     run = run_command("", input: input)
     expect run == CommandResult {
       exit_code: 2,
-      stderr: "chutes: \"chutes[1].id\": must be visible characters, with no space at either end\n",
+      stderr: "chutes: \"chutes[1].id\": must be visible words, with one space between them\n",
     }
   })
 }
